@@ -1,0 +1,15 @@
+# Notes
+
+## Open questions about the spec
+- **Which "axle counts" have to agree?** We compare the axles that each loop reported, lifted or not. If only grounded axles were compared, an axle that drops between the loops would send the passage to review, and the rule about lifted axles would hardly ever apply.
+- **Whose measurements are used when the loops differ?** The class goes by the entry's gaps and wheel counts, and the exit only says which axles were grounded. The spec gives no limit on how far the loops may differ, so a difference doesn't cause a review.
+- **Is a lifted axle a mismatch with the registration?** The registration is compared with every reported axle, so a lifted one isn't taken to be missing. It's flagged unless the registration says that this axle can be lifted.
+- **How far may a gap be from the registered one?** The operator says. If they don't, any difference is flagged.
+
+## Rules that must always hold
+1. I'm charged for an axle only if it was on the road at both the entry and the exit, and for every axle that was.
+2. The gaps that are reported add up to the wheelbase, which is the distance from my first counted axle to my last.
+3. If the entry and the exit saw different numbers of axles, my passage goes to review and gets no class.
+4. My class comes from the operator's table, by my counted axles and their gaps alone.
+5. Nothing that my registration says, and no trouble in finding it, changes my class.
+6. Every mismatch with my registration is flagged with its reason, and a vehicle that matches is never flagged.

@@ -1,0 +1,3 @@
+// Sorts the vehicles that pass under a toll gantry into classes, by their axles.
+
+pub module
