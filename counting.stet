@@ -1,0 +1,79 @@
+// Decides which axles count, and measures the vehicle that they make up.
+
+part of axles
+
+// One axle, as one sensor loop reported it. The gap is to the axle before it, grounded or not. The
+// front axle has none before it, so its gap is ignored.
+pub data Axle { gap_mm: u32, wheels: u8, is_grounded: Bool = true }
+
+// The counted axles of a vehicle, front first. gaps_mm[0] lies between the first two of them.
+pub type Layout {
+  pub readonly wheels: List<u8>,
+  pub readonly gaps_mm: List<Int>,
+  pub readonly wheelbase_mm: Int,
+}
+  claim @wheels.size == @gaps_mm.size + 1
+  claim @gaps_mm.sum() == @wheelbase_mm
+
+pub fn Layout.axle_count(self) -> Int { @wheels.size }
+
+// Returns the layout of the axles that count, or none if none does.
+fn count_axles(entry: [Axle], exit: [Axle]) -> Layout? {
+  proved require entry.size == exit.size
+  claim (result is none) == counted_positions(entry, exit).is_empty()
+  claim if result is some(layout) { is_layout_of(layout, entry, counted_positions(entry, exit)) }
+
+  var wheels = List<u8>(), gaps_mm = List<Int>(), wheelbase_mm = 0, since_counted_mm = 0
+  spec var counted = List<Int>()
+  for at, axle in entry {
+    invariant counted == range_list(0, at).filter(i => entry[i].is_grounded and exit[i].is_grounded)
+    invariant wheels.size == counted.size and gaps_mm.size == max(counted.size - 1, 0)
+    invariant every i, place in counted { 0 <= place < at and wheels[i] == entry[place].wheels }
+    invariant every i, gap in gaps_mm { gap == distance_mm(entry, counted[i], counted[i + 1]) }
+    invariant wheelbase_mm == gaps_mm.sum()
+    invariant if counted.last() is some(last) {
+      wheelbase_mm == distance_mm(entry, counted[0], last)
+        and since_counted_mm == distance_mm(entry, last, at - 1)
+    }
+
+    // A lifted axle still takes up room, so its gap becomes part of the next counted axle's.
+    since_counted_mm += axle.gap_mm
+    if not (axle.is_grounded and exit[at].is_grounded) { continue }
+
+    if not wheels.is_empty() {
+      gaps_mm.push(since_counted_mm)
+      wheelbase_mm += since_counted_mm
+    }
+
+    wheels.push(axle.wheels)
+    since_counted_mm = 0
+    spec counted = counted + [at]
+  }
+
+  if wheels.is_empty() { none } else { Layout { wheels, gaps_mm, wheelbase_mm } }
+}
+
+// The claims are written in terms of these definitions, which are never compiled.
+
+// The positions of the axles that were grounded at both loops.
+pub spec fn counted_positions(entry: [Axle], exit: [Axle]) -> [Int] {
+  range_list(0, min(entry.size, exit.size))
+    .filter(at => entry[at].is_grounded and exit[at].is_grounded)
+}
+
+// The distance from the axle at one position to the axle at a later one.
+pub spec fn distance_mm(axles: [Axle], from: Int, to: Int) -> Int {
+  if 0 <= from <= to < axles.size { axles[from + 1..to + 1].sum(axle => axle.gap_mm) } else { 0 }
+}
+
+// Whether a layout has just the axles at these positions, each with its wheels and in its place.
+pub spec fn is_layout_of(layout: Layout, axles: [Axle], positions: [Int]) -> Bool {
+  layout.wheels.size == positions.size
+    and (every i, at in positions {
+      0 <= at < axles.size and layout.wheels[i] == axles[at].wheels
+    })
+    and (every i, gap in layout.gaps_mm {
+      gap == distance_mm(axles, positions[i], positions[i + 1])
+    })
+    and layout.wheelbase_mm == distance_mm(axles, positions[0], positions[positions.size - 1])
+}
