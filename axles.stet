@@ -4,4 +4,45 @@ pub module
 
 must be proved
 
-part counting
+part counting, classes
+
+// What the two sensor loops reported of one vehicle. Each lists every axle, front first.
+pub data Passage { plate: Text, entry: List<Axle>, exit: List<Axle> }
+
+pub type Verdict = classified(class: Text, layout: Layout) | review(ReviewReason)
+
+pub type ReviewReason = counts_differ(entry: Int, exit: Int) | no_axle_counts | no_row_fits(Layout)
+
+ReviewReason is Shown {
+  fn text(self) -> Text {
+    match self {
+      :counts_differ(entry, exit) => "axle counts differ: {entry} at the entry, {exit} at the exit"
+      :no_axle_counts => "no axle was grounded at both the entry and the exit"
+      :no_row_fits(layout) => "no row of the table fits {layout}"
+    }
+  }
+}
+
+// Gives a passage the class of the first row that fits its counted axles, or marks it for review.
+pub fn classify(passage: Passage, rows: [Row]) -> Verdict {
+  spec positions = counted_positions(passage.entry, passage.exit)
+
+  claim (result is :review(:counts_differ(_, _))) == (passage.entry.size != passage.exit.size)
+  claim match result {
+    :classified(class, layout) =>
+      is_layout_of(layout, passage.entry, positions) and is_class_of(class, layout, rows)
+    :review(:counts_differ(entry, exit)) =>
+      entry == passage.entry.size and exit == passage.exit.size
+    :review(:no_axle_counts) => positions.is_empty()
+    :review(:no_row_fits(layout)) => is_layout_of(layout, passage.entry, positions)
+      and every row in rows { not describes(row, layout) }
+  }
+
+  if passage.entry.size != passage.exit.size {
+    return :review(:counts_differ(passage.entry.size, passage.exit.size))
+  }
+
+  layout = count_axles(passage.entry, passage.exit) else return :review(:no_axle_counts)
+  at = rows.find_where(row => row.fits(layout)) else return :review(:no_row_fits(layout))
+  :classified(rows[at].class, layout)
+}

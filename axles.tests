@@ -43,3 +43,83 @@ test "gaps can add up to more than a sensor can report" {
   axles = [down(0), up(0xffff_ffff), down(0xffff_ffff)]
   expect count_axles(axles, axles)?.wheelbase_mm == 2 * 0xffff_ffff
 }
+
+const rows: List<Row> = [
+  Row { class: "motorcycle", axles: :exactly(2), most_wheels: :exactly(1) },
+  Row { class: "car", axles: :exactly(2), wheelbase_mm: :at_most(3200) },
+  Row { class: "van", axles: :exactly(2), wheels: [:exactly(2), :exactly(2)] },
+  Row {
+    class: "car and trailer",
+    axles: :between(3, 4),
+    gaps_mm: [:at_most(3200), :at_least(2100)],
+  },
+  Row { class: "truck", axles: :between(2, 4), most_wheels: :at_least(4) },
+  Row { class: "heavy truck", axles: :at_least(5) },
+]
+
+// A passage on which both loops agree.
+fn passage_of(axles: [Axle]) -> Passage { Passage { plate: "AB12", entry: axles, exit: axles } }
+
+fn class_of(axles: [Axle], table_rows: [Row] = rows) -> Text? {
+  if classify(passage_of(axles), table_rows) is :classified(class, _) { class } else { none }
+}
+
+test "gaps and wheels choose the class" {
+  expect class_of([down(0, 1), down(1400, 1)]) == "motorcycle"
+  expect class_of([down(0), down(3200)]) == "car"
+  expect class_of([down(0), down(3201)]) == "van"
+  expect class_of([down(0), down(3201, 4)]) == "truck"
+  expect class_of([down(0), down(2700), down(2100)]) == "car and trailer"
+  expect class_of([down(0), down(2700, 4), down(2099)]) == "truck"
+}
+
+test "the first row that fits wins" {
+  car = [down(0), down(2700)]
+  expect class_of(car, [Row { class: "a" }, Row { class: "b", axles: :exactly(2) }]) == "a"
+}
+
+test "bounds include both of their ends" {
+  wheelbase = each(1999, 2000, 3000, 3001)
+  row = Row { class: "a", wheelbase_mm: :between(2000, 3000) }
+  expect (class_of([down(0), down(u32(wheelbase))], [row]) == "a") == (wheelbase is 2000 | 3000)
+}
+
+test "a row doesn't fit a vehicle that lacks a gap or an axle that it lists" {
+  car = [down(0), down(2700)]
+  expect class_of(car, [Row { class: "a", gaps_mm: [:anything, :anything] }]) is none
+  expect class_of(car, [Row { class: "a", wheels: [:anything, :anything, :anything] }]) is none
+}
+
+test "lifting an axle can lower the class" {
+  front = [down(0), down(3800, 4), down(5600)]
+  expect class_of(front + [down(1310), down(1310)]) == "heavy truck"
+  expect class_of(front + [up(1310), down(1310)]) == "truck"
+}
+
+test "a lifted axle's twin tyres don't affect the class" {
+  expect class_of([down(0), up(2500, 4), down(1300)]) == "van"
+}
+
+test "different axle counts go to review, even if the extra axle is lifted" {
+  car = [down(0), down(2700)]
+  longer = car[..] + [each(down(1300), up(1300))]
+  expect classify(Passage { plate: "", entry: car, exit: longer }, rows)
+    == :review(:counts_differ(2, 3))
+  expect classify(Passage { plate: "", entry: longer, exit: [] }, rows)
+    == :review(:counts_differ(3, 0))
+}
+
+test "a passage with no counted axle goes to review, even if a row takes anything" {
+  expect classify(passage_of([]), [Row { class: "a" }]) == :review(:no_axle_counts)
+  expect classify(passage_of([up(0)]), [Row { class: "a" }]) == :review(:no_axle_counts)
+}
+
+test "a vehicle that no row fits goes to review with its layout" {
+  :review(reason) = classify(passage_of([down(0), down(2700)]), []) else panic("it has a class")
+  expect "{reason}" == "no row of the table fits wheels [2, 2], gaps [2700] mm, wheelbase 2700 mm"
+}
+
+test "the ends of bounds can be equal, but not swapped" {
+  expect Bounds.of(:between(3, 3)) is not none
+  expect Bounds.of(:between(3, 2)) is none
+}

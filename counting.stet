@@ -17,6 +17,12 @@ pub type Layout {
 
 pub fn Layout.axle_count(self) -> Int { @wheels.size }
 
+Layout is Shown {
+  fn text(self) -> Text {
+    "wheels {@wheels.map(Int)}, gaps {@gaps_mm} mm, wheelbase {@wheelbase_mm} mm"
+  }
+}
+
 // Returns the layout of the axles that count, or none if none does.
 fn count_axles(entry: [Axle], exit: [Axle]) -> Layout? {
   proved require entry.size == exit.size
