@@ -4,7 +4,7 @@ pub module
 
 must be proved
 
-part counting, classes
+part counting, classes, registration
 
 // What the two sensor loops reported of one vehicle. Each lists every axle, front first.
 pub data Passage { plate: Text, entry: List<Axle>, exit: List<Axle> }

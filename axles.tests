@@ -123,3 +123,61 @@ test "the ends of bounds can be equal, but not swapped" {
   expect Bounds.of(:between(3, 3)) is not none
   expect Bounds.of(:between(3, 2)) is none
 }
+
+const truck: List<Axle> = [
+  Axle { gap_mm: 0, wheels: 2 },
+  Axle { gap_mm: 4000, wheels: 4 },
+  Axle { gap_mm: 1300, wheels: 2 },
+]
+
+fn truck_registration(is_liftable: Bool = false) -> Registration {
+  :found([
+    RegisteredAxle { gap_mm: 0, wheels: 2 },
+    RegisteredAxle { gap_mm: 4000, wheels: 4 },
+    RegisteredAxle { gap_mm: 1300, wheels: 2, is_liftable },
+  ])
+}
+
+// The reasons for flagging these reports of the truck.
+fn reasons(entry: [Axle], exit: [Axle], tolerance: u32 = 0) -> List<Text> {
+  mismatches(Passage { plate: "", entry, exit }, truck_registration(), tolerance)
+    .map(flag => "{flag}")
+}
+
+test "a vehicle that matches its registration isn't flagged, whatever was in front of it" {
+  expect reasons(truck, truck) == []
+  expect reasons([down(25_000)][..] + truck[1..], truck) == []
+}
+
+test "a plate with no registration is told apart from a lookup that's down" {
+  expect mismatches(passage_of(truck), :not_registered) == [:not_registered]
+  expect mismatches(passage_of(truck), :unavailable) == [:registration_unavailable]
+}
+
+test "a wrong number of axles at either loop is the only flag" {
+  car = [down(0), down(2700)]
+  expect reasons(car, car) == ["number of axles: 2 at the entry, 2 at the exit, 3 registered"]
+  expect reasons(truck, car) == ["number of axles: 3 at the entry, 2 at the exit, 3 registered"]
+  expect reasons([], truck) == ["number of axles: 0 at the entry, 3 at the exit, 3 registered"]
+}
+
+test "every mismatch at either loop is given once, front first" {
+  expect reasons([down(0), down(4100), down(1300)], [down(0, 4), down(4100, 4), up(1300)]) == [
+    "wheels on axle 1: 2 at the entry, 4 at the exit, 2 registered",
+    "gap before axle 2, in mm: 4100 at the entry, 4100 at the exit, 4000 registered",
+    "wheels on axle 2: 2 at the entry, 4 at the exit, 4 registered",
+    "axle 3 was lifted, but isn't registered as liftable",
+  ]
+}
+
+test "a gap may be off by the tolerance, and no more" {
+  gap = each(3949, 3950, 4050, 4051)
+  seen = [down(0), down(u32(gap), 4), down(1300)]
+  expect reasons(seen, truck, 50).is_empty() == (gap is 3950 | 4050)
+  expect reasons(truck, seen, 50).is_empty() == (gap is 3950 | 4050)
+}
+
+test "an axle that's registered as liftable may be up or down" {
+  passage = passage_of(truck[..2] + [each(up(1300), down(1300))])
+  expect mismatches(passage, truck_registration(is_liftable: true)) == []
+}

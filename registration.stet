@@ -1,0 +1,158 @@
+// Compares a passage with the vehicle's registration.
+
+part of axles
+
+// One axle on a registration. As with a sensor's, the front axle's gap is ignored.
+pub data RegisteredAxle { gap_mm: u32, wheels: u8, is_liftable: Bool = false }
+
+// What the caller's lookup found for a plate. A layout lists every axle, front first.
+pub type Registration = found(List<RegisteredAxle>) | not_registered | unavailable
+
+// What each loop saw, beside what the registration says.
+pub data Readings { entry: Size, exit: Size, registered: Size }
+
+// Why a passage is flagged. An axle is named by its index in the passage's lists, from 0.
+pub type Flag =
+  | not_registered
+  | registration_unavailable
+  | axle_count(Readings)
+  | wheels(axle: Size, Readings)
+  | gap(axle: Size, Readings)
+  | lifted(axle: Size)
+
+Readings is Shown {
+  fn text(self) -> Text {
+    "{@entry} at the entry, {@exit} at the exit, {@registered} registered"
+  }
+}
+
+// People number axles from 1.
+Flag is Shown {
+  fn text(self) -> Text {
+    match self {
+      :not_registered => "the plate isn't registered"
+      :registration_unavailable => "the registration couldn't be looked up"
+      :axle_count(readings) => "number of axles: {readings}"
+      :wheels(axle, readings) => "wheels on axle {axle + 1}: {readings}"
+      :gap(axle, readings) => "gap before axle {axle + 1}, in mm: {readings}"
+      :lifted(axle) => "axle {axle + 1} was lifted, but isn't registered as liftable"
+    }
+  }
+}
+
+// Lists each way in which either loop's report differs from the registration, front first. A gap
+// may be off by up to gap_tolerance_mm.
+pub fn mismatches(
+  passage: Passage,
+  registration: Registration,
+  gap_tolerance_mm: u32 = 0,
+) -> List<Flag> {
+  claim every flag: Flag {
+    result.has(flag) == is_due(flag, passage, registration, gap_tolerance_mm)
+  }
+
+  match registration {
+    :found(registered) =>
+      layout_mismatches(passage.entry, passage.exit, registered, gap_tolerance_mm)
+    :not_registered => [:not_registered]
+    :unavailable => [:registration_unavailable]
+  }
+}
+
+fn layout_mismatches(
+  entry: [Axle],
+  exit: [Axle],
+  registered: [RegisteredAxle],
+  gap_tolerance_mm: u32,
+) -> List<Flag> {
+  claim every flag: Flag {
+    result.has(flag) == is_mismatch(flag, entry, exit, registered, gap_tolerance_mm)
+  }
+
+  // If the counts differ, nothing says which axle is which, so they aren't compared one by one.
+  counts = Readings { entry: entry.size, exit: exit.size, registered: registered.size }
+  if counts.differ_by_more_than(0) { return [:axle_count(counts)] }
+
+  var flags = List<Flag>()
+  for at, axle in registered {
+    invariant every flag: Flag {
+      flags.has(flag)
+        == (is_mismatch(flag, entry, exit, registered, gap_tolerance_mm)
+          and flag is :gap(about, _) | :wheels(about, _) | :lifted(about)
+          and about < at)
+    }
+
+    gaps = Readings { entry: entry[at].gap_mm, exit: exit[at].gap_mm, registered: axle.gap_mm }
+    if at > 0 and gaps.differ_by_more_than(gap_tolerance_mm) { flags.push(:gap(at, gaps)) }
+
+    wheels = Readings { entry: entry[at].wheels, exit: exit[at].wheels, registered: axle.wheels }
+    if wheels.differ_by_more_than(0) { flags.push(:wheels(at, wheels)) }
+
+    is_lifted = not entry[at].is_grounded or not exit[at].is_grounded
+    if is_lifted and not axle.is_liftable { flags.push(:lifted(at)) }
+  }
+
+  flags
+}
+
+fn Readings.differ_by_more_than(self, tolerance: Int) -> Bool {
+  (@entry - @registered).abs() > tolerance or (@exit - @registered).abs() > tolerance
+}
+
+// The claims are written in terms of these definitions, which are never compiled.
+
+// Whether a flag tells the truth about a passage, and about a mismatch.
+pub spec fn is_due(
+  flag: Flag,
+  passage: Passage,
+  registration: Registration,
+  tolerance: Int,
+) -> Bool {
+  match registration {
+    :not_registered => flag is :not_registered
+    :unavailable => flag is :registration_unavailable
+    :found(registered) => is_mismatch(flag, passage.entry, passage.exit, registered, tolerance)
+  }
+}
+
+pub spec fn is_mismatch(
+  flag: Flag,
+  entry: [Axle],
+  exit: [Axle],
+  registered: [RegisteredAxle],
+  tolerance: Int,
+) -> Bool {
+  if entry.size != registered.size or exit.size != registered.size {
+    return flag is :axle_count(counts)
+      and shows_difference(counts, entry.size, exit.size, registered.size, 0)
+  }
+
+  match flag {
+    :gap(at, gaps) => 0 < at < registered.size
+      and shows_difference(
+        gaps,
+        entry[at].gap_mm,
+        exit[at].gap_mm,
+        registered[at].gap_mm,
+        tolerance,
+      )
+    :wheels(at, wheels) => at < registered.size
+      and shows_difference(wheels, entry[at].wheels, exit[at].wheels, registered[at].wheels, 0)
+    :lifted(at) => at < registered.size
+      and not (registered[at].is_liftable or (entry[at].is_grounded and exit[at].is_grounded))
+    :not_registered | :registration_unavailable | :axle_count(_) => false
+  }
+}
+
+pub spec fn shows_difference(
+  shown: Readings,
+  entry: Int,
+  exit: Int,
+  registered: Int,
+  tolerance: Int,
+) -> Bool {
+  shown.entry == entry
+    and shown.exit == exit
+    and shown.registered == registered
+    and (min(entry, exit) < registered - tolerance or max(entry, exit) > registered + tolerance)
+}
