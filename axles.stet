@@ -23,6 +23,23 @@ ReviewReason is Shown {
   }
 }
 
+pub data Assessment { verdict: Verdict, flags: List<Flag> }
+
+// Classifies a passage, and checks it against the registration of its plate. The lookup is called
+// once, even for a passage that goes to review. It can't fail, since that would cost the passage
+// its class, so one that gets no answer returns :unavailable.
+pub fn assess(
+  passage: Passage,
+  rows: [Row],
+  look_up: readonly fn(Str) -> Registration,
+  gap_tolerance_mm: u32 = 0,
+) -> Assessment {
+  claim result.verdict == classify(passage, rows)
+
+  verdict = classify(passage, rows)
+  Assessment { verdict, flags: mismatches(passage, look_up(passage.plate), gap_tolerance_mm) }
+}
+
 // Gives a passage the class of the first row that fits its counted axles, or marks it for review.
 pub fn classify(passage: Passage, rows: [Row]) -> Verdict {
   spec positions = counted_positions(passage.entry, passage.exit)

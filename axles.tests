@@ -181,3 +181,40 @@ test "an axle that's registered as liftable may be up or down" {
   passage = passage_of(truck[..2] + [each(up(1300), down(1300))])
   expect mismatches(passage, truck_registration(is_liftable: true)) == []
 }
+
+test "the registration changes the flags, but not the class" {
+  (registration, flags) = each(
+    (truck_registration(), List<Flag>()),
+    (:found([]), [:axle_count(Readings { entry: 3, exit: 3, registered: 0 })]),
+    (:not_registered, [:not_registered]),
+    (:unavailable, [:registration_unavailable]),
+  )
+
+  assessment = assess(passage_of(truck), rows, _ => registration)
+  expect assessment.verdict is :classified("truck", _)
+  expect assessment.flags == flags
+}
+
+test "a passage that goes to review is still checked against its registration" {
+  passage = Passage { plate: "AB12", entry: truck, exit: truck[..2] }
+  expect assess(passage, rows, _ => truck_registration()) == Assessment {
+    verdict: :review(:counts_differ(3, 2)),
+    flags: [:axle_count(Readings { entry: 3, exit: 2, registered: 3 })],
+  }
+}
+
+port Register {
+  find(plate: Str) readonly within 1s -> Registration
+}
+
+fn ask_register(plate: Str) -> Registration {
+  if Register.find(plate) is :ok(registration) { registration } else { :unavailable }
+}
+
+test "the lookup can wait for a service, which is asked once for the passage's plate" {
+  Register.find.answer_next(:timed_out)
+  assessment = assess(passage_of(truck), rows, ask_register)
+  expect Register.find.calls.size == 1 and Register.find.calls[0].args.plate == "AB12"
+  expect assessment.verdict is :classified("truck", _)
+  expect assessment.flags == [:registration_unavailable]
+}
