@@ -1,5 +1,5 @@
 // This file is only here for its proofs, and the package's users can't import it.
-import ./axles { Assessment, Passage, Registration, Row }
+import ./axles { Assessment, Axle, Layout, Passage, RegisteredAxle, Registration, Row, Verdict }
 
 // Whatever the lookup answers, the verdict is that of the axles alone, and the flags are those for
 // this plate's registration.
@@ -14,4 +14,82 @@ pub fn assess_with(
   claim result.flags == axles.mismatches(passage, own, tolerance)
 
   axles.assess(passage, rows, plate => if plate == passage.plate { own } else { other }, tolerance)
+}
+
+// Two vehicles with the same counted axles and gaps get the same class, or both get none, whatever
+// their plates and lifted axles are.
+pub proof fn like_vehicles_pay_alike(a: Passage, b: Passage, rows: [Row]) {
+  claim if axles.classify(a, rows) is :classified(class, layout)
+      and layout_in(axles.classify(b, rows)) is some(other) {
+    if layout.wheels == other.wheels and layout.gaps_mm == other.gaps_mm {
+      axles.classify(b, rows) is :classified(other_class, _) and other_class == class
+    }
+  }
+}
+
+spec fn layout_in(verdict: Verdict) -> Layout? {
+  if verdict is :classified(_, layout) | :review(:no_row_fits(layout)) { layout } else { none }
+}
+
+// Nobody is charged for more axles than either loop felt, for a longer vehicle than theirs, or in a
+// class that the operator doesn't have.
+pub proof fn nobody_is_overcounted(passage: Passage, rows: [Row]) {
+  claim if axles.classify(passage, rows) is :classified(class, layout) {
+    layout.axle_count() <= passage.entry.count(axle => axle.is_grounded)
+      and layout.axle_count() <= passage.exit.count(axle => axle.is_grounded)
+      and 0 <= layout.wheelbase_mm <= passage.entry[1..].sum(axle => axle.gap_mm)
+      and any row in rows { row.class == class }
+  }
+
+  if passage.entry.size == passage.exit.size {
+    counted_are_grounded(passage.entry, passage.exit, passage.entry.size)
+  }
+
+  if axles.classify(passage, rows) is :classified(class, layout) {
+    spec positions = axles.counted_positions(passage.entry, passage.exit)
+    distance_is_within_vehicle(passage.entry, positions[0], positions[positions.size - 1])
+    class_is_listed(class, layout, rows)
+  }
+}
+
+proof fn counted_are_grounded(entry: [Axle], exit: [Axle], end: Int) {
+  require 0 <= end <= entry.size, entry.size == exit.size
+
+  spec counted = range_list(0, end).filter(at => entry[at].is_grounded and exit[at].is_grounded)
+
+  claim counted.size <= entry[..end].count(axle => axle.is_grounded)
+  claim counted.size <= exit[..end].count(axle => axle.is_grounded)
+
+  if end > 0 { counted_are_grounded(entry, exit, end - 1) }
+}
+
+proof fn distance_is_within_vehicle(seen: [Axle], from: Int, to: Int) {
+  require not seen.is_empty()
+
+  claim 0 <= axles.distance_mm(seen, from, to) <= seen[1..].sum(axle => axle.gap_mm)
+}
+
+proof fn class_is_listed(class: Str, layout: Layout, rows: [Row]) {
+  require axles.is_class_of(class, layout, rows)
+
+  claim any row in rows { row.class == class }
+}
+
+// A vehicle that is just as it's registered, and lifts only what it may, is never flagged.
+pub proof fn honest_vehicles_pass(
+  passage: Passage,
+  registered: List<RegisteredAxle>,
+  tolerance: u32,
+) {
+  require is_as_registered(passage.entry, registered), is_as_registered(passage.exit, registered)
+
+  claim axles.mismatches(passage, :found(registered), tolerance).is_empty()
+}
+
+spec fn is_as_registered(seen: [Axle], registered: [RegisteredAxle]) -> Bool {
+  seen.size == registered.size and every at, axle in seen {
+    axle.wheels == registered[at].wheels
+      and (at == 0 or axle.gap_mm == registered[at].gap_mm)
+      and (axle.is_grounded or registered[at].is_liftable)
+  }
 }
