@@ -41,38 +41,16 @@ pub proof fn nobody_is_overcounted(passage: Passage, rows: [Row]) {
       and any row in rows { row.class == class }
   }
 
-  if passage.entry.size == passage.exit.size {
-    counted_are_grounded(passage.entry, passage.exit, passage.entry.size)
-  }
-
   if axles.classify(passage, rows) is :classified(class, layout) {
     spec positions = axles.counted_positions(passage.entry, passage.exit)
     distance_is_within_vehicle(passage.entry, positions[0], positions[positions.size - 1])
-    class_is_listed(class, layout, rows)
   }
-}
-
-proof fn counted_are_grounded(entry: [Axle], exit: [Axle], end: Int) {
-  require 0 <= end <= entry.size, entry.size == exit.size
-
-  spec counted = range_list(0, end).filter(at => entry[at].is_grounded and exit[at].is_grounded)
-
-  claim counted.size <= entry[..end].count(axle => axle.is_grounded)
-  claim counted.size <= exit[..end].count(axle => axle.is_grounded)
-
-  if end > 0 { counted_are_grounded(entry, exit, end - 1) }
 }
 
 proof fn distance_is_within_vehicle(seen: [Axle], from: Int, to: Int) {
   require not seen.is_empty()
 
   claim 0 <= axles.distance_mm(seen, from, to) <= seen[1..].sum(axle => axle.gap_mm)
-}
-
-proof fn class_is_listed(class: Str, layout: Layout, rows: [Row]) {
-  require axles.is_class_of(class, layout, rows)
-
-  claim any row in rows { row.class == class }
 }
 
 // A vehicle that is just as it's registered, and lifts only what it may, is never flagged.
