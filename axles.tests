@@ -1,4 +1,4 @@
-fn down(gap_mm: u32, wheels: u8 = 2) -> Axle { Axle { gap_mm, wheels } }
+fn down(gap_mm: u32, wheels: u8 = 2) -> Axle { Axle { gap_mm, wheels, is_grounded: true } }
 fn up(gap_mm: u32, wheels: u8 = 2) -> Axle { Axle { gap_mm, wheels, is_grounded: false } }
 
 test "an axle counts only if it's grounded at both loops" {
@@ -124,11 +124,7 @@ test "the ends of bounds can be equal, but not swapped" {
   expect Bounds.of(:between(3, 2)) is none
 }
 
-const truck: List<Axle> = [
-  Axle { gap_mm: 0, wheels: 2 },
-  Axle { gap_mm: 4000, wheels: 4 },
-  Axle { gap_mm: 1300, wheels: 2 },
-]
+const truck: List<Axle> = [down(0), down(4000, 4), down(1300)]
 
 fn truck_registration(is_liftable: Bool = false) -> Registration {
   :found([

@@ -4,7 +4,7 @@ part of axles
 
 // One axle, as one sensor loop reported it. The gap is to the axle before it, grounded or not. The
 // front axle has none before it, so its gap is ignored.
-pub data Axle { gap_mm: u32, wheels: u8, is_grounded: Bool = true }
+pub data Axle { gap_mm: u32, wheels: u8, is_grounded: Bool }
 
 // The counted axles of a vehicle, front first. gaps_mm[0] lies between the first two of them.
 pub type Layout {

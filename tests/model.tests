@@ -11,8 +11,13 @@ test "the layout is that of the counted axles, measured from the front of the ve
   var entry = List<Axle>(), exit = List<Axle>(), wheels = List<u8>(), offsets = List<Int>()
   for at in 0..each(0..=gaps_mm.size) {
     contact = each(Contact.all)
-    axle = Axle { gap_mm: gaps_mm[at], wheels: u8(at + 1) }
-    entry.push(Axle { ..axle, is_grounded: contact is :both | :entry_only })
+    axle = Axle {
+      gap_mm: gaps_mm[at],
+      wheels: u8(at + 1),
+      is_grounded: contact is :both | :entry_only,
+    }
+
+    entry.push(axle)
     exit.push(Axle { ..axle, is_grounded: contact is :both | :exit_only })
     if contact == :both {
       wheels.push(axle.wheels)
