@@ -15,7 +15,11 @@ pub type Layout {
   claim @wheels.size == @gaps_mm.size + 1
   claim @gaps_mm.sum() == @wheelbase_mm
 
-pub fn Layout.axle_count(self) -> Int { @wheels.size }
+pub fn Layout.axle_count(self) -> Int {
+  claim result == @wheels.size
+
+  @wheels.size
+}
 
 Layout is Shown {
   fn text(self) -> Text {
