@@ -1,0 +1,56 @@
+// A program that uses the package, on six passages under one gantry.
+import axles { Axle, Passage, RegisteredAxle, Registration, Row }
+
+const tariff: List<Row> = [
+  Row { class: "motorcycle", axles: :exactly(2), most_wheels: :exactly(1) },
+  Row { class: "car", axles: :exactly(2), most_wheels: :exactly(2) },
+  Row {
+    class: "car and trailer",
+    axles: :between(3, 4),
+    most_wheels: :exactly(2),
+    gaps_mm: [:at_most(3200)],
+  },
+  Row { class: "light truck", axles: :exactly(2) },
+  Row { class: "heavy truck", axles: :at_least(3) },
+]
+
+// A real lookup would ask the vehicle register, and return :unavailable if it got no answer.
+fn look_up(plate: Str) -> Registration {
+  match plate {
+    "CAR 1" =>
+      :found([RegisteredAxle { gap_mm: 0, wheels: 2 }, RegisteredAxle { gap_mm: 2700, wheels: 2 }])
+    "TRK 7" => :found([
+      RegisteredAxle { gap_mm: 0, wheels: 2 },
+      RegisteredAxle { gap_mm: 3900, wheels: 2, is_liftable: true },
+      RegisteredAxle { gap_mm: 1350, wheels: 4 },
+    ])
+    else => :not_registered
+  }
+}
+
+fn grounded(gap_mm: u32, wheels: u8) -> Axle { Axle { gap_mm, wheels, is_grounded: true } }
+fn lifted(gap_mm: u32, wheels: u8) -> Axle { Axle { gap_mm, wheels, is_grounded: false } }
+
+fn show(story: Str, plate: Str, entry: [Axle], exit: [Axle]) {
+  assessment = axles.assess(Passage { plate, entry, exit }, tariff, look_up, gap_tolerance_mm: 50)
+  Console.print("{plate}, {story}")
+  match assessment.verdict {
+    :classified(class, layout) => Console.print("  {class}: {layout}")
+    :review(reason) => Console.print("  for review: {reason}")
+  }
+
+  for flag in assessment.flags { Console.print("  flag: {flag}") }
+}
+
+fn main() {
+  car = [grounded(0, 2), grounded(2710, 2)]
+  loaded = [grounded(0, 2), grounded(3900, 2), grounded(1350, 4)]
+  empty = [grounded(0, 2), lifted(3900, 2), grounded(1350, 4)]
+
+  show("as registered", "CAR 1", car, car)
+  show("with every axle down", "TRK 7", loaded, loaded)
+  show("lowering an axle under the gantry", "TRK 7", empty, loaded)
+  show("on a truck that borrowed the plate", "CAR 1", loaded, loaded)
+  show("with an axle that the exit missed", "TRK 7", loaded, loaded[..2])
+  show("unknown to the register", "NEW 9", car, car)
+}
