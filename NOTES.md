@@ -13,3 +13,10 @@
 4. My class comes from the operator's table, by my counted axles and their gaps alone.
 5. Nothing that my registration says, and no trouble in finding it, changes my class.
 6. Every mismatch with my registration is flagged with its reason, and a vehicle that matches is never flagged.
+
+## Other rules
+- The front axle's gap is ignored, in a loop's report and in a registration, since it has no axle of the same vehicle before it.
+- Readings are taken as they come. A gap of 0, an axle with no wheels or a vehicle with one counted axle is left for the table to accept or not.
+- A row doesn't fit a vehicle that has fewer gaps or axles than the row's lists. The vehicle may have more.
+- The plate goes to the lookup just as it was given, once for each passage, even one that goes to review.
+- A flag holds an axle's index in the passage's lists, from 0. Its text numbers the axles from 1.
