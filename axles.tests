@@ -173,6 +173,14 @@ test "a gap may be off by the tolerance, and no more" {
   expect reasons(truck, seen, 50).is_empty() == (gap is 3950 | 4050)
 }
 
+test "with no tolerance set, a gap that's off by a millimetre is flagged" {
+  gap = each(3999, 4001)
+  passage = passage_of([down(0), down(u32(gap), 4), down(1300)])
+  flags: List<Flag> = [:gap(1, Readings { entry: gap, exit: gap, registered: 4000 })]
+  expect mismatches(passage, truck_registration()) == flags
+  expect assess(passage, rows, _ => truck_registration()).flags == flags
+}
+
 test "an axle that's registered as liftable may be up or down" {
   passage = passage_of(truck[..2] + [each(up(1300), down(1300))])
   expect mismatches(passage, truck_registration(is_liftable: true)) == []

@@ -1,5 +1,7 @@
 // This file is only here for its proofs, and the package's users can't import it.
-import ./axles { Assessment, Axle, Layout, Passage, RegisteredAxle, Registration, Row, Verdict }
+import ./axles {
+  Assessment, Axle, Layout, Passage, Readings, RegisteredAxle, Registration, Row, Verdict,
+}
 
 // Whatever the lookup answers, the verdict is that of the axles alone, and the flags are those for
 // this plate's registration.
@@ -14,6 +16,13 @@ pub fn assess_with(
   claim result.flags == axles.mismatches(passage, own, tolerance)
 
   axles.assess(passage, rows, plate => if plate == passage.plate { own } else { other }, tolerance)
+}
+
+// An operator who sets no tolerance allows none.
+pub fn assess_by_default(passage: Passage, rows: [Row], registration: Registration) -> Assessment {
+  claim result.flags == axles.mismatches(passage, registration, gap_tolerance_mm: 0)
+
+  axles.assess(passage, rows, _ => registration)
 }
 
 // Two vehicles with the same counted axles and gaps get the same class, or both get none, whatever
@@ -62,6 +71,31 @@ pub proof fn honest_vehicles_pass(
   require is_as_registered(passage.entry, registered), is_as_registered(passage.exit, registered)
 
   claim axles.mismatches(passage, :found(registered), tolerance).is_empty()
+}
+
+// Unless the operator sets a tolerance, no other vehicle gets through without a flag.
+pub proof fn any_difference_is_flagged(passage: Passage, registered: List<RegisteredAxle>) {
+  claim if axles.mismatches(passage, :found(registered)).is_empty() {
+    is_as_registered(passage.entry, registered) and is_as_registered(passage.exit, registered)
+  }
+
+  spec flags = axles.mismatches(passage, :found(registered))
+  spec counts = Readings {
+    entry: passage.entry.size,
+    exit: passage.exit.size,
+    registered: registered.size,
+  }
+
+  if flags.is_empty() {
+    prove not flags.has(:axle_count(counts))
+    prove every at, axle in registered {
+      spec entry = passage.entry[at]
+      spec exit = passage.exit[at]
+      spec gaps = Readings { entry: entry.gap_mm, exit: exit.gap_mm, registered: axle.gap_mm }
+      spec wheels = Readings { entry: entry.wheels, exit: exit.wheels, registered: axle.wheels }
+      not (flags.has(:gap(at, gaps)) or flags.has(:wheels(at, wheels)) or flags.has(:lifted(at)))
+    }
+  }
 }
 
 spec fn is_as_registered(seen: [Axle], registered: [RegisteredAxle]) -> Bool {
