@@ -90,6 +90,20 @@ test "a row doesn't fit a vehicle that lacks a gap or an axle that it lists" {
   expect class_of(car, [Row { class: "a", wheels: [:anything, :anything, :anything] }]) is none
 }
 
+test "odd readings are left for the table to accept or not" {
+  (vehicle, refusing) = each(
+    ([down(0, 0), down(2700, 0)], Row { class: "a", most_wheels: :at_least(1) }),
+    ([down(0, 0), down(2700)], Row { class: "a", wheels: [:at_least(1)] }),
+    ([down(0), down(2700, 255)], Row { class: "a", most_wheels: :at_most(254) }),
+    ([down(0), down(0)], Row { class: "a", gaps_mm: [:at_least(1)] }),
+    ([down(0), down(0xffff_ffff)], Row { class: "a", wheelbase_mm: :at_most(0xffff_fffe) }),
+    ([down(0), up(1400)], Row { class: "a", axles: :at_least(2) }),
+  )
+
+  expect class_of(vehicle, [Row { class: "a" }]) == "a"
+  expect classify(passage_of(vehicle), [refusing]) is :review(:no_row_fits(_))
+}
+
 test "lifting an axle can lower the class" {
   front = [down(0), down(3800, 4), down(5600)]
   expect class_of(front + [down(1310), down(1310)]) == "heavy truck"

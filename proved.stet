@@ -40,6 +40,15 @@ spec fn layout_in(verdict: Verdict) -> Layout? {
   if verdict is :classified(_, layout) | :review(:no_row_fits(layout)) { layout } else { none }
 }
 
+// A row limits only what the operator wrote in it, so one with no bounds takes every vehicle that
+// has a counted axle, however odd its readings are.
+pub proof fn a_bare_row_takes_any_vehicle(passage: Passage, class: Text) {
+  require passage.entry.size == passage.exit.size
+  require any at, axle in passage.entry { axle.is_grounded and passage.exit[at].is_grounded }
+
+  claim axles.classify(passage, [Row { class }]) is :classified(given, _) and given == class
+}
+
 // Nobody is charged for more axles than either loop felt, for a longer vehicle than theirs, or in a
 // class that the operator doesn't have.
 pub proof fn nobody_is_overcounted(passage: Passage, rows: [Row]) {
