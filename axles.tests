@@ -236,3 +236,25 @@ test "the lookup can wait for a service, which is asked once for the passage's p
   expect assessment.verdict is :classified("truck", _)
   expect assessment.flags == [:registration_unavailable]
 }
+
+test "the lookup is asked once, for the plate as it was given, whatever the verdict and answer" {
+  (reports, verdict) = each(
+    (passage_of(truck), "truck"),
+    (Passage { ..passage_of(truck), exit: [] }, "axle counts differ"),
+    (passage_of([up(0)]), "no axle was grounded"),
+    (passage_of([down(0)]), "no row of the table fits"),
+  )
+
+  plate = each("", " ab-12 Ö\n", "W".repeat(1000))
+  answer = each(truck_registration(), :not_registered, :unavailable)
+  Register.find.answer_next(:ok(answer))
+  passage = Passage { ..reports, plate }
+  assessment = assess(passage, rows, ask_register)
+
+  expect Register.find.calls.size == 1 and Register.find.calls[0].args.plate == plate
+  expect assessment.flags == mismatches(passage, answer)
+  match assessment.verdict {
+    :classified(class, _) => expect class == verdict
+    :review(reason) => expect "{reason}".starts_with(verdict)
+  }
+}

@@ -18,6 +18,31 @@ pub fn assess_with(
   axles.assess(passage, rows, plate => if plate == passage.plate { own } else { other }, tolerance)
 }
 
+// Stands for an operator's vehicle register, which may answer differently each time, or not at all.
+pub port Register {
+  find(plate: Str) readonly within 1s -> Registration
+}
+
+// Each passage costs one lookup, of its plate just as it was given, whatever its verdict is.
+pub fn assess_with_register(passage: Passage, rows: [Row], tolerance: u32) -> Assessment {
+  claim Register.find.calls.size == 1
+  claim before Register.find(plate) { plate == passage.plate }
+  claim result.verdict == axles.classify(passage, rows)
+  claim every Register.find(_) returned answer {
+    result.flags == axles.mismatches(
+      passage,
+      if answer is :ok(found) { found } else { :unavailable },
+      tolerance,
+    )
+  }
+
+  axles.assess(passage, rows, ask_register, tolerance)
+}
+
+fn ask_register(plate: Str) -> Registration {
+  if Register.find(plate) is :ok(registration) { registration } else { :unavailable }
+}
+
 // An operator who sets no tolerance allows none.
 pub fn assess_by_default(passage: Passage, rows: [Row], registration: Registration) -> Assessment {
   claim result.flags == axles.mismatches(passage, registration, gap_tolerance_mm: 0)
