@@ -20,3 +20,4 @@
 - A row doesn't fit a vehicle that has fewer gaps or axles than the row's lists. The vehicle may have more.
 - The plate goes to the lookup just as it was given, once for each passage, even one that goes to review.
 - A flag holds an axle's index in the passage's lists, from 0. Its text numbers the axles from 1.
+- One axle's flags come in this order: its gap, its wheels, its lifting.

@@ -180,6 +180,12 @@ test "every mismatch at either loop is given once, front first" {
   ]
 }
 
+test "one axle's flags are for its gap, its wheels and its lifting, in that order" {
+  seen = [down(0), up(4100), down(1300)]
+  expect mismatches(passage_of(seen), truck_registration())
+    is [:gap(1, _), :wheels(1, _), :lifted(1)]
+}
+
 test "a gap may be off by the tolerance, and no more" {
   gap = each(3949, 3950, 4050, 4051)
   seen = [down(0), down(u32(gap), 4), down(1300)]

@@ -51,6 +51,8 @@ pub fn mismatches(
     result.has(flag) == is_due(flag, passage, registration, gap_tolerance_mm)
   }
 
+  claim is_front_first(result)
+
   match registration {
     :found(registered) =>
       layout_mismatches(passage.entry, passage.exit, registered, gap_tolerance_mm)
@@ -69,6 +71,8 @@ fn layout_mismatches(
     result.has(flag) == is_mismatch(flag, entry, exit, registered, gap_tolerance_mm)
   }
 
+  claim is_front_first(result)
+
   // If the counts differ, nothing says which axle is which, so they aren't compared one by one.
   counts = Readings { entry: entry.size, exit: exit.size, registered: registered.size }
   if counts.differ_by_more_than(0) { return [:axle_count(counts)] }
@@ -81,6 +85,8 @@ fn layout_mismatches(
           and flag is :gap(about, _) | :wheels(about, _) | :lifted(about)
           and about < at)
     }
+
+    invariant is_front_first(flags) and every flag in flags { rank(flag) < 3 * at }
 
     gaps = Readings { entry: entry[at].gap_mm, exit: exit[at].gap_mm, registered: axle.gap_mm }
     if at > 0 and gaps.differ_by_more_than(gap_tolerance_mm) { flags.push(:gap(at, gaps)) }
@@ -155,4 +161,21 @@ pub spec fn shows_difference(
     and shown.exit == exit
     and shown.registered == registered
     and (min(entry, exit) < registered - tolerance or max(entry, exit) > registered + tolerance)
+}
+
+// Whether the flags go from the front axle to the back, with none repeated.
+pub spec fn is_front_first(flags: [Flag]) -> Bool {
+  every later in 0..flags.size {
+    every earlier in 0..later { rank(flags[earlier]) < rank(flags[later]) }
+  }
+}
+
+// An axle's gap comes before its wheels, and those before its lifting.
+pub spec fn rank(flag: Flag) -> Int {
+  match flag {
+    :not_registered | :registration_unavailable | :axle_count(_) => -1
+    :gap(axle, _) => 3 * axle
+    :wheels(axle, _) => 3 * axle + 1
+    :lifted(axle) => 3 * axle + 2
+  }
 }
