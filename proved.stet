@@ -50,6 +50,22 @@ pub fn assess_by_default(passage: Passage, rows: [Row], registration: Registrati
   axles.assess(passage, rows, _ => registration)
 }
 
+// Every passage gets a verdict and its flags, however odd its readings, the table or the
+// registration. The limit is the most gaps whose sum is sure to fit in an Int.
+pub fn assess_anything(
+  passage: Passage,
+  rows: [Row],
+  registration: Registration,
+  tolerance: u32,
+) -> Assessment {
+  require passage.entry.size <= 1 << 31
+
+  claim never panics
+  claim terminates
+
+  axles.assess(passage, rows, _ => registration, tolerance)
+}
+
 // Two vehicles with the same counted axles and gaps get the same class, or both get none, whatever
 // their plates and lifted axles are.
 pub proof fn like_vehicles_pay_alike(a: Passage, b: Passage, rows: [Row]) {
