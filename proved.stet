@@ -1,6 +1,7 @@
 // This file is only here for its proofs, and the package's users can't import it.
 import ./axles {
-  Assessment, Axle, Layout, Passage, Readings, RegisteredAxle, Registration, Row, Verdict,
+  Assessment, Axle, Bounds, Interval, Layout, Passage, Readings, RegisteredAxle, Registration, Row,
+  Verdict,
 }
 
 // Whatever the lookup answers, the verdict is that of the axles alone, and the flags are those for
@@ -88,6 +89,14 @@ pub proof fn a_bare_row_takes_any_vehicle(passage: Passage, class: Text) {
   require any at, axle in passage.entry { axle.is_grounded and passage.exit[at].is_grounded }
 
   claim axles.classify(passage, [Row { class }]) is :classified(given, _) and given == class
+}
+
+// Bounds are refused only if their ends are swapped, and then they always are.
+pub proof fn only_swapped_ends_are_refused(interval: Interval) {
+  claim match interval {
+    :between(low, high) => (Bounds.of(interval) is not none) == (low <= high)
+    else => Bounds.of(interval) is not none
+  }
 }
 
 // Nobody is charged for more axles than either loop felt, for a longer vehicle than theirs, or in a

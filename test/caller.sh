@@ -30,7 +30,40 @@ fn main() {
 }
 END
 if stet build --dev -o tmp/misuse >tmp/refusal 2>&1; then exit 1; fi
-grep -q readonly tmp/refusal
+grep -q 'capture-edited.*readonly' tmp/refusal
+
+# Nor does one that changes the outside world.
+cat >src/main.stet <<'END'
+import io
+import toll/axles { Passage }
+
+fn main() {
+  _ = axles.assess(Passage { plate: "", entry: [], exit: [] }, [], _ => {
+    io.remove("tariff.txt") catch _ {}
+    :not_registered
+  })
+}
+END
+if stet build --dev -o tmp/misuse >tmp/refusal 2>&1; then exit 1; fi
+grep -q effect-not-allowed tmp/refusal
+
+# Ends that are only known at run time can be checked first. If they aren't, swapped ones panic.
+cat >src/main.stet <<'END'
+import toll/axles { Bounds, Row }
+
+fn main() {
+  [low, high] = Env.args().filter_map(arg => arg.to_int()) else return
+  Console.print("valid: {Bounds.of(:between(low, high)) is not none}")
+  row = Row { class: "made", axles: :between(low, high) }
+  Console.print(row.class)
+}
+END
+stet build --dev -o tmp/bounds >/dev/null
+test "$(tmp/bounds 2 5)" = "valid: true
+made"
+if tmp/bounds 5 2 >tmp/printed 2>tmp/panic; then exit 1; fi
+test "$(cat tmp/printed)" = "valid: false"
+grep -q '^stopped: Where' tmp/panic
 
 # No limit is set on a vehicle's length, so try a million axles with the widest gaps.
 cat >src/main.stet <<'END'
