@@ -145,6 +145,7 @@ pub proof fn any_difference_is_flagged(passage: Passage, registered: List<Regist
     registered: registered.size,
   }
 
+  // These name the flag that each difference would have raised.
   if flags.is_empty() {
     prove not flags.has(:axle_count(counts))
     prove every at, axle in registered {

@@ -86,6 +86,7 @@ fn layout_mismatches(
           and about < at)
     }
 
+    // The flags so far are for earlier axles, so this axle's belong after them.
     invariant is_front_first(flags) and every flag in flags { rank(flag) < 3 * at }
 
     gaps = Readings { entry: entry[at].gap_mm, exit: exit[at].gap_mm, registered: axle.gap_mm }
