@@ -9,13 +9,49 @@ mkdir src
 cp "$package/package.stet" .
 stet add "$package" toll/axles >/dev/null
 
-readme_block() { sed -n "/^\`\`\`$1\$/,/^\`\`\`\$/p" "$package/README.md" | sed '1d;$d'; }
+# Prints the README's nth block in a language.
+readme_block() {
+  awk -v start="\`\`\`$1" -v nth="$2" '
+    $0 == "```" { inside = 0 }
+    inside { print }
+    $0 == start { inside = ++seen == nth }' "$package/README.md"
+}
 
-# The README's example prints what the README says.
-readme_block stet >src/main.stet
+# The README's first example prints what the README says.
+readme_block stet 1 >src/main.stet
 stet build --dev -o tmp/example >/dev/null
-readme_block text >tmp/expected
+readme_block text 1 >tmp/expected
 tmp/example | diff tmp/expected -
+
+# Its second asks a real service. Whatever that answers, or if it's down, the class is the same.
+readme_block stet 2 >src/main.stet
+stet build --dev -o tmp/asking >/dev/null
+mkdir -p tmp/register/plates
+echo '{"axles": [{"gap_mm": 0, "wheels": 2}]}' >"tmp/register/plates/OK 1"
+echo '{"axles": [{"gap_mm": 0, "wheels": 4}]}' >tmp/register/plates/TWIN
+echo '{"axles": [' >tmp/register/plates/CUT
+
+timeout 60 python3 -u -m http.server -b 127.0.0.1 -d tmp/register 0 >tmp/served 2>&1 &
+register=$!
+trap 'kill $register 2>/dev/null || true; rm -rf "$work"' EXIT
+for _ in $(seq 100); do
+  if REGISTER_URL=$(grep -os 'http://127.0.0.1:[0-9]*' tmp/served); then break; fi
+  sleep 0.2
+done
+export REGISTER_URL
+test "$(tmp/asking "OK 1" TWIN NEW CUT)" = "OK 1: any
+TWIN: any
+flag: wheels on axle 1: 2 at the entry, 2 at the exit, 4 registered
+NEW: any
+flag: the plate isn't registered
+CUT: any
+flag: the registration couldn't be looked up"
+
+kill $register
+wait $register || true
+trap 'rm -rf "$work"' EXIT
+test "$(tmp/asking "OK 1")" = "OK 1: any
+flag: the registration couldn't be looked up"
 
 # A lookup that tampers with the axles doesn't compile.
 cat >src/main.stet <<'END'
