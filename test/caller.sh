@@ -17,15 +17,17 @@ readme_block() {
     $0 == start { inside = ++seen == nth }' "$package/README.md"
 }
 
-# The README's first example prints what the README says.
-readme_block stet 1 >src/main.stet
-stet build --dev -o tmp/example >/dev/null
-readme_block text 1 >tmp/expected
-tmp/example | diff tmp/expected -
+# Callers copy the README's examples, so each has to build as it stands.
+for nth in $(seq "$(grep -c '^```stet$' "$package/README.md")"); do
+  readme_block stet "$nth" >src/main.stet
+  stet build --dev -o "tmp/example$nth" >/dev/null
+done
 
-# Its second asks a real service. Whatever that answers, or if it's down, the class is the same.
-readme_block stet 2 >src/main.stet
-stet build --dev -o tmp/asking >/dev/null
+# The first prints what the README says.
+readme_block text 1 >tmp/expected
+tmp/example1 | diff tmp/expected -
+
+# The second asks a real service. Whatever that answers, or if it's down, the class is the same.
 mkdir -p tmp/register/plates
 echo '{"axles": [{"gap_mm": 0, "wheels": 2}]}' >"tmp/register/plates/OK 1"
 echo '{"axles": [{"gap_mm": 0, "wheels": 4}]}' >tmp/register/plates/TWIN
@@ -39,7 +41,7 @@ for _ in $(seq 100); do
   sleep 0.2
 done
 export REGISTER_URL
-test "$(tmp/asking "OK 1" TWIN NEW CUT)" = "OK 1: any
+test "$(tmp/example2 "OK 1" TWIN NEW CUT)" = "OK 1: any
 TWIN: any
 flag: wheels on axle 1: 2 at the entry, 2 at the exit, 4 registered
 NEW: any
@@ -50,8 +52,31 @@ flag: the registration couldn't be looked up"
 kill $register
 wait $register || true
 trap 'rm -rf "$work"' EXIT
-test "$(tmp/asking "OK 1")" = "OK 1: any
+test "$(tmp/example2 "OK 1")" = "OK 1: any
 flag: the registration couldn't be looked up"
+
+# A lookup can read memory, read a file, log and print.
+cat >src/main.stet <<'END'
+import io
+import toll/axles { Passage }
+
+fn main() {
+  known = Set.of(["AB12"])
+  assessment = axles.assess(Passage { plate: "AB12", entry: [], exit: [] }, [], plate => {
+    note = io.read("tmp/note") catch _ { return :unavailable }
+    Log.line("logged")
+    Console.print(note.utf8_lossy())
+    if known.has(plate) { :found([]) } else { :not_registered }
+  })
+
+  Console.print("{assessment.flags.size} flags")
+}
+END
+stet build --dev -o tmp/reading >/dev/null
+printf printed >tmp/note
+test "$(tmp/reading 2>tmp/log)" = "printed
+0 flags"
+grep -q logged tmp/log
 
 # A lookup that tampers with the axles doesn't compile.
 cat >src/main.stet <<'END'
