@@ -27,7 +27,8 @@ pub data Assessment { verdict: Verdict, flags: List<Flag> }
 
 // Classifies a passage, and checks it against the registration of its plate. The lookup is called
 // once, even for a passage that goes to review. It can't fail, since that would cost the passage
-// its class, so one that gets no answer returns :unavailable.
+// its class, so one that gets no answer returns :unavailable. Nor can it send an HTTP request, so
+// ask a remote register first, and pass `_ => registration`.
 pub fn assess(
   passage: Passage,
   rows: [Row],

@@ -235,7 +235,7 @@ fn ask_register(plate: Str) -> Registration {
   if Register.find(plate) is :ok(registration) { registration } else { :unavailable }
 }
 
-test "the lookup can wait for a service, which is asked once for the passage's plate" {
+test "the lookup can wait for a readonly port, which is asked once for the passage's plate" {
   Register.find.answer_next(:timed_out)
   assessment = assess(passage_of(truck), rows, ask_register)
   expect Register.find.calls.size == 1 and Register.find.calls[0].args.plate == "AB12"

@@ -14,7 +14,7 @@ const tariff: List<Row> = [
   Row { class: "heavy truck", axles: :at_least(3) },
 ]
 
-// A real lookup would ask the vehicle register, and return :unavailable if it got no answer.
+// Stands for a local copy of the vehicle register. README.md shows how to ask a remote one.
 fn look_up(plate: Str) -> Registration {
   match plate {
     "CAR 1" =>
