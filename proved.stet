@@ -1,4 +1,7 @@
 // This file is only here for its proofs, and the package's users can't import it.
+
+must be proved
+
 import ./axles {
   Assessment, Axle, Bounds, Interval, Layout, Passage, Readings, RegisteredAxle, Registration, Row,
   Verdict,
