@@ -6,6 +6,7 @@
 - **Is a lifted axle a mismatch with the registration?** The registration is compared with every reported axle, so a lifted one isn't taken to be missing. It's flagged unless the registration says that this axle can be lifted.
 - **How far may a gap be from the registered one?** The operator says. If they don't, any difference is flagged.
 - **Should the lookup be able to call a remote register itself?** It's a `readonly fn`, as the spec advises, and Stet lets no such function send an HTTP request or open its own database query. So those callers ask first and pass in the answer, and it's up to them to ask for the right plate. A plain `fn` would let the lookup ask, but the compiler would no longer stop it from writing files or changing the caller's variables.
+- **Should `assess` survive a lookup that panics or hangs?** It doesn't, so that passage gets no verdict, which falls short of rule 5. A caller can prevent that by asking first. To do it here, the package would need the `tasks` grant and a time limit, and a bug in a lookup would pass for `:unavailable`.
 
 ## Rules that must always hold
 1. I'm charged for an axle only if it was on the road at both the entry and the exit, and for every axle that was.

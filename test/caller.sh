@@ -108,6 +108,31 @@ END
 if stet build --dev -o tmp/misuse >tmp/refusal 2>&1; then exit 1; fi
 grep -q effect-not-allowed tmp/refusal
 
+# A lookup that panics takes assess with it, unless the caller runs it first, in a task of its own.
+cat >src/main.stet <<'END'
+import tasks
+import toll/axles { Axle, Passage, Registration, Row }
+
+fn faulty(plate: Str) -> Registration { panic("no entry for {plate}") }
+
+fn main() {
+  seen = [Axle { gap_mm: 0, wheels: 2, is_grounded: true }]
+  passage = Passage { plate: "AB12", entry: seen, exit: seen }
+  rows = [Row { class: "any" }]
+  registration: Registration = tasks.isolated(() => faulty(passage.plate)) catch _ { :unavailable }
+  assessment = axles.assess(passage, rows, _ => registration)
+  :classified(class, _) = assessment.verdict else return
+  Console.print("{class}: {assessment.flags[0]}")
+
+  _ = axles.assess(passage, rows, faulty)
+  Console.print("carried on")
+}
+END
+stet build --dev -o tmp/faulty >/dev/null
+if tmp/faulty >tmp/printed 2>tmp/panic; then exit 1; fi
+test "$(cat tmp/printed)" = "any: the registration couldn't be looked up"
+grep -q '^stopped: .*no entry for' tmp/panic
+
 # Ends that are only known at run time can be checked first. If they aren't, swapped ones panic.
 cat >src/main.stet <<'END'
 import toll/axles { Bounds, Row }
