@@ -1,0 +1,77 @@
+// Passages on which the two loops report different things.
+import axles { Axle, Passage, Row }
+
+fn down(gap_mm: u32, wheels: u8 = 2) -> Axle { Axle { gap_mm, wheels, is_grounded: true } }
+fn up(gap_mm: u32, wheels: u8 = 2) -> Axle { Axle { gap_mm, wheels, is_grounded: false } }
+
+// The README's table.
+const tariff: List<Row> = [
+  Row { class: "car", axles: :exactly(2), most_wheels: :at_most(2) },
+  Row { class: "light truck", axles: :exactly(2) },
+  Row { class: "heavy truck", axles: :at_least(3) },
+]
+
+const two_rows_of_cars: List<Row> = [
+  Row { class: "car", wheelbase_mm: :at_most(3000) },
+  Row { class: "car", wheelbase_mm: :at_most(3200) },
+]
+
+// The verdict, as the README's example prints it.
+fn verdict(entry: [Axle], exit: [Axle], rows: [Row] = tariff) -> Text {
+  passage = Passage { plate: "AB12", entry, exit }
+  match axles.assess(passage, rows, _ => :not_registered, gap_tolerance_mm: 50).verdict {
+    :classified(class, layout) => "{class}: {layout}"
+    :review(reason) => "for review: {reason}"
+  }
+}
+
+test "a car that either loop reads as a truck goes to review" {
+  car = [down(0), down(2700)]
+  misread = [down(0), down(2700, 4)]
+  expect verdict(misread, car)
+    == "for review: the loops disagree: "
+      + "light truck at the entry (wheels [2, 4], gaps [2700] mm, wheelbase 2700 mm), "
+      + "car at the exit (wheels [2, 2], gaps [2700] mm, wheelbase 2700 mm)"
+  expect verdict(car, misread)
+    == "for review: the loops disagree: "
+      + "car at the entry (wheels [2, 2], gaps [2700] mm, wheelbase 2700 mm), "
+      + "light truck at the exit (wheels [2, 4], gaps [2700] mm, wheelbase 2700 mm)"
+}
+
+test "loops that reach one class by different rows agree, and the layout is the entry's" {
+  expect verdict([down(0), down(2990)], [down(0), down(3010)], two_rows_of_cars)
+    == "car: wheels [2, 2], gaps [2990] mm, wheelbase 2990 mm"
+}
+
+test "a class at just one loop goes to review" {
+  fitting = [down(0), down(3200)]
+  too_long = [down(0), down(3201)]
+  expect verdict(too_long, fitting, two_rows_of_cars)
+    == "for review: the loops disagree: "
+      + "no class at the entry (wheels [2, 2], gaps [3201] mm, wheelbase 3201 mm), "
+      + "car at the exit (wheels [2, 2], gaps [3200] mm, wheelbase 3200 mm)"
+  expect verdict(fitting, too_long, two_rows_of_cars)
+    == "for review: the loops disagree: "
+      + "car at the entry (wheels [2, 2], gaps [3200] mm, wheelbase 3200 mm), "
+      + "no class at the exit (wheels [2, 2], gaps [3201] mm, wheelbase 3201 mm)"
+}
+
+test "with a class at neither loop, no row fits the entry's layout" {
+  expect verdict([down(0), down(3300)], [down(0), down(3400)], two_rows_of_cars)
+    == "for review: no row of the table fits wheels [2, 2], gaps [3300] mm, wheelbase 3300 mm"
+}
+
+test "each loop's gaps span a lifted axle, and the tolerance doesn't excuse a millimetre" {
+  rows = [Row { class: "short", wheelbase_mm: :at_most(5250) }, Row { class: "long" }]
+  entry = [down(0), up(3900), down(1350, 4)]
+  exit = [down(0), down(3900, 4), down(1351, 4)]
+  expect verdict(entry, exit, rows)
+    == "for review: the loops disagree: "
+      + "short at the entry (wheels [2, 4], gaps [5250] mm, wheelbase 5250 mm), "
+      + "long at the exit (wheels [2, 4], gaps [5251] mm, wheelbase 5251 mm)"
+}
+
+test "the loops needn't agree on an axle that doesn't count" {
+  expect verdict([down(0), up(1400), down(1300)], [down(0), down(1400, 4), down(1300)])
+    == "car: wheels [2, 2], gaps [2700] mm, wheelbase 2700 mm"
+}
