@@ -70,6 +70,36 @@ pub fn assess_anything(
   axles.assess(passage, rows, _ => registration, tolerance)
 }
 
+// A vehicle is given a class only if both loops' readings of its counted axles give that class, and
+// then it always is.
+pub proof fn a_class_takes_both_loops(
+  passage: Passage,
+  rows: [Row],
+  class: Text,
+  at_entry: Layout,
+  at_exit: Layout,
+) {
+  spec positions = axles.counted_positions(passage.entry, passage.exit)
+
+  require passage.entry.size == passage.exit.size
+  require axles.is_layout_of(at_entry, passage.entry, positions)
+  require axles.is_layout_of(at_exit, passage.exit, positions)
+
+  claim (class_in(axles.classify(passage, rows)) == class)
+    == (axles.is_class_of(class, at_entry, rows) and axles.is_class_of(class, at_exit, rows))
+}
+
+// What a vehicle pays doesn't depend on which loop made which report.
+pub proof fn swapping_the_reports_keeps_the_class(passage: Passage, rows: [Row]) {
+  spec swapped = Passage { ..passage, entry: passage.exit, exit: passage.entry }
+
+  claim class_in(axles.classify(passage, rows)) == class_in(axles.classify(swapped, rows))
+}
+
+spec fn class_in(verdict: Verdict) -> Text? {
+  if verdict is :classified(class, _) { class } else { none }
+}
+
 // Two vehicles with the same counted axles and gaps get the same class, or both get none, whatever
 // their plates and lifted axles are.
 pub proof fn like_vehicles_pay_alike(a: Passage, b: Passage, rows: [Row]) {
