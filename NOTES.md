@@ -1,16 +1,16 @@
 # Notes
 
 ## Open questions about the spec
-- **Whose measurements are used when the loops differ?** The class goes by the entry's gaps and wheel counts, and the exit only says which axles were grounded. The spec gives no limit on how far the loops may differ, so a difference doesn't cause a review. With the README's table, a car that the entry misreads as having twin tyres is a light truck, though the exit read it rightly. Only a registration that's found shows that up, as a flag. The alternative is a review whenever the two loops' readings give different classes.
 - **Should a wrong number of axles hide the other mismatches?** It does, even when one loop counted as many as are registered and could be compared axle by axle. Such a passage is flagged and goes to review, but the reviewer sees only the count, which falls short of rule 6.
 
 ## Rules that must always hold
 1. I'm charged for an axle only if it was on the road at both the entry and the exit, and for every axle that was.
-2. The gaps that are reported add up to the wheelbase, which is the distance from my first counted axle to my last.
+2. In every layout that's reported, the gaps add up to the wheelbase, which is the distance from my first counted axle to my last.
 3. If the entry and the exit reported different numbers of axles, lifted or not, my passage goes to review and gets no class.
 4. My class comes from the operator's table, by my counted axles and their gaps alone.
 5. Nothing that my registration says, and no trouble in finding it, changes my class. That's so long as the lookup returns: one that panics or hangs takes `assess` with it, and I get no verdict.
 6. Every mismatch with my registration is flagged with its reason, and a vehicle that matches is never flagged. A gap is a mismatch only if it's off by more than the tolerance, and a lifted axle only if it isn't registered as liftable.
+7. I'm given a class only if both loops' readings of my counted axles give that class, and then I always am. Swapping the two reports never changes my class.
 
 ## Other rules
 - The front axle's gap is ignored, in a loop's report and in a registration, since it has no axle of the same vehicle before it.
@@ -19,6 +19,7 @@
 - A lifted axle is still compared with the registration, so it isn't taken to be missing. It's flagged unless it's registered as liftable.
 - The gap tolerance is the operator's, and 0 by default.
 - The lookup is `readonly`, and the package needs no grants. A caller with a remote register asks it first, and it's up to them to ask for the right plate.
+- Two rows have the same class only if it's spelled exactly alike in both.
 - The plate goes to the lookup just as it was given, once for each passage, even one that goes to review.
 - A flag holds an axle's index in the passage's lists, from 0. Its text numbers the axles from 1.
 - One axle's flags come in this order: its gap, its wheels, its lifting.

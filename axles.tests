@@ -24,7 +24,7 @@ test "the front axle's gap is ignored" {
   expect count_axles(axles, axles)?.wheelbase_mm == 2700
 }
 
-test "the measurements are the entry's" {
+test "a layout has one loop's measurements, and none of the other's" {
   expect count_axles([down(0), down(2700)], [down(0), down(2760, 4)])
     == Layout { wheels: [2, 2], gaps_mm: [2700], wheelbase_mm: 2700 }
 }

@@ -22,6 +22,18 @@ pub data Row {
   wheels: List<Bounds> = [],
 }
 
+// The counted axles as one loop measured them, and their class, which is none if no row fits.
+pub data Finding { class: Text?, layout: Layout }
+
+fn Finding.text_at(self, place: Str) -> Text {
+  "{@class else "no class"} at the {place} ({@layout})"
+}
+
+fn find_class(take layout: Layout, rows: [Row]) -> Finding {
+  at = rows.find_where(row => row.fits(layout)) else return Finding { class: none, layout }
+  Finding { class: rows[at].class, layout }
+}
+
 fn Interval.has(self, number: Int) -> Bool {
   match self {
     :anything => true
@@ -73,4 +85,16 @@ pub spec fn describes(row: Row, layout: Layout) -> Bool {
 // Whether this is the class of the first row that describes the layout.
 pub spec fn is_class_of(class: Str, layout: Layout, rows: [Row]) -> Bool {
   rows.find_where(row => describes(row, layout)) is some(at) and rows[at].class == class
+}
+
+pub spec fn has_no_class(layout: Layout, rows: [Row]) -> Bool {
+  every row in rows { not describes(row, layout) }
+}
+
+pub spec fn follows_table(finding: Finding, rows: [Row]) -> Bool {
+  if finding.class is some(class) {
+    is_class_of(class, finding.layout, rows)
+  } else {
+    has_no_class(finding.layout, rows)
+  }
 }

@@ -27,28 +27,29 @@ Layout is Shown {
   }
 }
 
-// Returns the layout of the axles that count, or none if none does.
-fn count_axles(entry: [Axle], exit: [Axle]) -> Layout? {
-  proved require entry.size == exit.size
-  claim (result is none) == counted_positions(entry, exit).is_empty()
-  claim if result is some(layout) { is_layout_of(layout, entry, counted_positions(entry, exit)) }
+// Returns the layout of the axles that count, as one loop saw them, or none if none does. The other
+// loop's report only says which were grounded there.
+fn count_axles(seen: [Axle], other: [Axle]) -> Layout? {
+  proved require seen.size == other.size
+  claim (result is none) == counted_positions(seen, other).is_empty()
+  claim if result is some(layout) { is_layout_of(layout, seen, counted_positions(seen, other)) }
 
   var wheels = List<u8>(), gaps_mm = List<Int>(), wheelbase_mm = 0, since_counted_mm = 0
   spec var counted = List<Int>()
-  for at, axle in entry {
-    invariant counted == range_list(0, at).filter(i => entry[i].is_grounded and exit[i].is_grounded)
+  for at, axle in seen {
+    invariant counted == range_list(0, at).filter(i => seen[i].is_grounded and other[i].is_grounded)
     invariant wheels.size == counted.size and gaps_mm.size == max(counted.size - 1, 0)
-    invariant every i, place in counted { 0 <= place < at and wheels[i] == entry[place].wheels }
-    invariant every i, gap in gaps_mm { gap == distance_mm(entry, counted[i], counted[i + 1]) }
+    invariant every i, place in counted { 0 <= place < at and wheels[i] == seen[place].wheels }
+    invariant every i, gap in gaps_mm { gap == distance_mm(seen, counted[i], counted[i + 1]) }
     invariant wheelbase_mm == gaps_mm.sum()
     invariant if counted.last() is some(last) {
-      wheelbase_mm == distance_mm(entry, counted[0], last)
-        and since_counted_mm == distance_mm(entry, last, at - 1)
+      wheelbase_mm == distance_mm(seen, counted[0], last)
+        and since_counted_mm == distance_mm(seen, last, at - 1)
     }
 
     // A lifted axle still takes up room, so its gap becomes part of the next counted axle's.
     since_counted_mm += axle.gap_mm
-    if not (axle.is_grounded and exit[at].is_grounded) { continue }
+    if not (axle.is_grounded and other[at].is_grounded) { continue }
 
     if not wheels.is_empty() {
       gaps_mm.push(since_counted_mm)

@@ -87,6 +87,17 @@ pub proof fn a_class_takes_both_loops(
 
   claim (class_in(axles.classify(passage, rows)) == class)
     == (axles.is_class_of(class, at_entry, rows) and axles.is_class_of(class, at_exit, rows))
+
+  only_one_layout(at_entry, passage.entry, positions)
+  only_one_layout(at_exit, passage.exit, positions)
+}
+
+proof fn only_one_layout(layout: Layout, seen: [Axle], positions: [Int]) {
+  require axles.is_layout_of(layout, seen, positions)
+
+  claim every other: Layout {
+    if axles.is_layout_of(other, seen, positions) { other == layout }
+  }
 }
 
 // What a vehicle pays doesn't depend on which loop made which report.
@@ -101,7 +112,7 @@ spec fn class_in(verdict: Verdict) -> Text? {
 }
 
 // Two vehicles with the same counted axles and gaps get the same class, or both get none, whatever
-// their plates and lifted axles are.
+// their plates and lifted axles are, unless the loops disagree about one of them.
 pub proof fn like_vehicles_pay_alike(a: Passage, b: Passage, rows: [Row]) {
   claim if axles.classify(a, rows) is :classified(class, layout)
       and layout_in(axles.classify(b, rows)) is some(other) {

@@ -71,6 +71,14 @@ test "each loop's gaps span a lifted axle, and the tolerance doesn't excuse a mi
       + "long at the exit (wheels [2, 4], gaps [5251] mm, wheelbase 5251 mm)"
 }
 
+test "a caller gets both layouts, each with its class or none" {
+  passage = Passage { plate: "AB12", entry: [down(0), down(3201)], exit: [down(0), down(3200)] }
+  :review(:loops_disagree(entry, exit)) =
+    axles.classify(passage, two_rows_of_cars) else panic("the loops agree")
+  expect entry.class is none and entry.layout.gaps_mm == [3201]
+  expect exit.class == "car" and exit.layout.gaps_mm == [3200]
+}
+
 test "the loops needn't agree on an axle that doesn't count" {
   expect verdict([down(0), up(1400), down(1300)], [down(0), down(1400, 4), down(1300)])
     == "car: wheels [2, 2], gaps [2700] mm, wheelbase 2700 mm"

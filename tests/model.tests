@@ -35,3 +35,55 @@ test "the layout is that of the counted axles, measured from the front of the ve
     :review(reason) => expect reason == :no_axle_counts and wheels.is_empty()
   }
 }
+
+// A table with a hole in it, and with two rows for one class.
+const tariff: List<Row> = [
+  Row { class: "car", most_wheels: :at_most(2), wheelbase_mm: :at_most(1000) },
+  Row { class: "car", most_wheels: :at_most(2), wheelbase_mm: :at_most(2000) },
+  Row { class: "truck", most_wheels: :at_least(4) },
+]
+
+// What that table makes of one loop's report of the counted axles, and their layout in words.
+fn read_off(seen: [Axle], counted: [Int]) -> (Text, Text) {
+  wheels = counted.map(at => Int(seen[at].wheels))
+  offsets = counted.map(at => seen[..at + 1].sum(axle => Int(axle.gap_mm)))
+  gaps = List.filled_by(offsets.size - 1, at => offsets[at + 1] - offsets[at])
+  wheelbase = offsets[offsets.size - 1] - offsets[0]
+  class = if wheels.has(4) { "truck" } else if wheelbase <= 2000 { "car" } else { "no class" }
+  (class, "wheels {wheels}, gaps {gaps} mm, wheelbase {wheelbase} mm")
+}
+
+// An axle as a loop might read it.
+fn any_axle() -> Axle {
+  (gap_mm, wheels, is_grounded) =
+    each((1000, 2, true), (1001, 2, true), (1000, 4, true), (1000, 4, false))
+  Axle { gap_mm: u32(gap_mm), wheels: u8(wheels), is_grounded }
+}
+
+test "the verdict comes from both loops' readings of the counted axles" {
+  size = each(1..=3)
+  entry = List.filled_by(size, _ => any_axle())
+  exit = List.filled_by(size, _ => any_axle())
+  verdict = match axles.classify(Passage { plate: "AB12", entry, exit }, tariff) {
+    :classified(class, layout) => "{class}: {layout}"
+    :review(reason) => "{reason}"
+  }
+
+  counted =
+    List.filled_by(size, at => at).filter(at => entry[at].is_grounded and exit[at].is_grounded)
+  if counted.is_empty() {
+    expect verdict == "no axle was grounded at both the entry and the exit"
+    return
+  }
+
+  (class, layout) = read_off(entry, counted)
+  (exit_class, exit_layout) = read_off(exit, counted)
+  expect verdict
+    == if class != exit_class {
+      "the loops disagree: {class} at the entry ({layout}), {exit_class} at the exit ({exit_layout})"
+    } else if class == "no class" {
+      "no row of the table fits {layout}"
+    } else {
+      "{class}: {layout}"
+    }
+}
