@@ -1,5 +1,5 @@
 // Passages on which the two loops report different things.
-import axles { Axle, Passage, Row }
+import axles { Axle, Passage, RegisteredAxle, Row }
 
 fn down(gap_mm: u32, wheels: u8 = 2) -> Axle { Axle { gap_mm, wheels, is_grounded: true } }
 fn up(gap_mm: u32, wheels: u8 = 2) -> Axle { Axle { gap_mm, wheels, is_grounded: false } }
@@ -82,4 +82,59 @@ test "a caller gets both layouts, each with its class or none" {
 test "the loops needn't agree on an axle that doesn't count" {
   expect verdict([down(0), up(1400), down(1300)], [down(0), down(1400, 4), down(1300)])
     == "car: wheels [2, 2], gaps [2700] mm, wheelbase 2700 mm"
+}
+
+// The flags, in words, for a plate whose registration lists these axles.
+fn flags(entry: [Axle], exit: [Axle], registered: [RegisteredAxle]) -> List<Text> {
+  passage = Passage { plate: "AB12", entry, exit }
+  axles
+    .assess(passage, tariff, _ => :found(registered), gap_tolerance_mm: 50).flags
+    .map(flag => "{flag}")
+}
+
+const registered_car: List<RegisteredAxle> = [
+  RegisteredAxle { gap_mm: 0, wheels: 2 },
+  RegisteredAxle { gap_mm: 2700, wheels: 2 },
+]
+
+const registered_truck: List<RegisteredAxle> = [
+  RegisteredAxle { gap_mm: 0, wheels: 2 },
+  RegisteredAxle { gap_mm: 3900, wheels: 2 },
+  RegisteredAxle { gap_mm: 1350, wheels: 4 },
+]
+
+test "the exit's miscount doesn't hide a borrowed plate" {
+  entry = [down(0), down(4500, 4)]
+  exit = [down(0), down(4500, 4), down(900)]
+  expect verdict(entry, exit) == "for review: axle counts differ: 2 at the entry, 3 at the exit"
+  expect flags(entry, exit, registered_car) == [
+    "number of axles: 2 at the entry, 3 at the exit, 2 registered",
+    "gap before axle 2, in mm: 4500 at the entry, 2700 registered",
+    "wheels on axle 2: 4 at the entry, 2 registered",
+  ]
+}
+
+test "an honest car that one loop miscounts is flagged for the number alone" {
+  expect flags([down(0), down(2700)], [down(0), down(4500, 4), down(900)], registered_car)
+    == ["number of axles: 2 at the entry, 3 at the exit, 2 registered"]
+}
+
+test "after the entry's miscount, the exit is compared with the usual tolerance and order" {
+  entry = [down(0), down(5250, 4)]
+  exit = [down(0), up(3950), down(1401)]
+  expect verdict(entry, exit) == "for review: axle counts differ: 2 at the entry, 3 at the exit"
+  expect flags(entry, exit, registered_truck) == [
+    "number of axles: 2 at the entry, 3 at the exit, 3 registered",
+    "axle 2 was lifted, but isn't registered as liftable",
+    "gap before axle 3, in mm: 1401 at the exit, 1350 registered",
+    "wheels on axle 3: 2 at the exit, 4 registered",
+  ]
+}
+
+test "if neither loop has the registered number of axles, that's the only flag" {
+  entry = [down(0), down(4500, 4), down(1300, 4)]
+  exit = [down(0), down(4500, 4), down(1300, 4), down(900, 4)]
+  expect verdict(entry, exit) == "for review: axle counts differ: 3 at the entry, 4 at the exit"
+  expect flags(entry, exit, registered_car)
+    == ["number of axles: 3 at the entry, 4 at the exit, 2 registered"]
 }
