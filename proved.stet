@@ -202,6 +202,33 @@ pub proof fn any_difference_is_flagged(passage: Passage, registered: List<Regist
   }
 }
 
+// Every mismatch with a loop that reported the registered number of axles is flagged, whatever the
+// other loop reported.
+pub proof fn no_loop_hides_a_mismatch(
+  passage: Passage,
+  registered: List<RegisteredAxle>,
+  tolerance: u32,
+  seen: [Axle],
+  at: Size,
+) {
+  spec flags = axles.mismatches(passage, :found(registered), tolerance)
+
+  require seen == passage.entry or seen == passage.exit
+  require seen.size == registered.size, at < seen.size
+
+  claim if at > 0 and (Int(seen[at].gap_mm) - registered[at].gap_mm).abs() > tolerance {
+    any flag in flags { flag is :gap(axle, _) and axle == at }
+  }
+
+  claim if seen[at].wheels != registered[at].wheels {
+    any flag in flags { flag is :wheels(axle, _) and axle == at }
+  }
+
+  claim if not seen[at].is_grounded and not registered[at].is_liftable {
+    any flag in flags { flag is :lifted(axle) and axle == at }
+  }
+}
+
 spec fn is_as_registered(seen: [Axle], registered: [RegisteredAxle]) -> Bool {
   seen.size == registered.size and every at, axle in seen {
     axle.wheels == registered[at].wheels
