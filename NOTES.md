@@ -1,7 +1,7 @@
 # Notes
 
 ## Open questions about the spec
-- **Should a wrong number of axles hide the other mismatches?** It does, even when one loop counted as many as are registered and could be compared axle by axle. Such a passage is flagged and goes to review, but the reviewer sees only the count, which falls short of rule 6.
+None.
 
 ## Rules that must always hold
 1. I'm charged for an axle only if it was on the road at both the entry and the exit, and for every axle that was.
@@ -9,7 +9,7 @@
 3. If the entry and the exit reported different numbers of axles, lifted or not, my passage goes to review and gets no class.
 4. My class comes from the operator's table, by my counted axles and their gaps alone.
 5. Nothing that my registration says, and no trouble in finding it, changes my class. That's so long as the lookup returns: one that panics or hangs takes `assess` with it, and I get no verdict.
-6. Every mismatch with my registration is flagged with its reason, and a vehicle that matches is never flagged. A gap is a mismatch only if it's off by more than the tolerance, and a lifted axle only if it isn't registered as liftable.
+6. Every mismatch between my registration and a loop that reported the registered number of axles is flagged with its reason, whatever the other loop reported, and a vehicle that matches is never flagged. A loop that reported another number is flagged for that alone. A gap is a mismatch only if it's off by more than the tolerance, and a lifted axle only if it isn't registered as liftable.
 7. I'm given a class only if both loops' readings of my counted axles give that class, and then I always am. Swapping the two reports never changes my class.
 
 ## Other rules

@@ -164,7 +164,7 @@ test "a plate with no registration is told apart from a lookup that's down" {
   expect mismatches(passage_of(truck), :unavailable) == [:registration_unavailable]
 }
 
-test "a wrong number of axles at either loop is the only flag" {
+test "a loop with the wrong number of axles is flagged for that alone" {
   car = [down(0), down(2700)]
   expect reasons(car, car) == ["number of axles: 2 at the entry, 2 at the exit, 3 registered"]
   expect reasons(truck, car) == ["number of axles: 3 at the entry, 2 at the exit, 3 registered"]

@@ -3,8 +3,8 @@
 must be proved
 
 import ./axles {
-  Assessment, Axle, Bounds, Interval, Layout, Passage, Readings, RegisteredAxle, Registration, Row,
-  Verdict,
+  Assessment, Axle, Bounds, Flag, Interval, Layout, Loop, LoopReading, Passage, Readings,
+  RegisteredAxle, Registration, Row, Verdict,
 }
 
 // Whatever the lookup answers, the verdict is that of the axles alone, and the flags are those for
@@ -176,6 +176,20 @@ pub proof fn honest_vehicles_pass(
   claim axles.mismatches(passage, :found(registered), tolerance).is_empty()
 }
 
+// If one loop miscounts such a vehicle, that's all that it's flagged for, whatever that loop read.
+pub proof fn a_miscount_is_not_held_against_honest_vehicles(
+  passage: Passage,
+  registered: List<RegisteredAxle>,
+  tolerance: u32,
+) {
+  require passage.entry.size != passage.exit.size
+  require is_as_registered(passage.entry, registered) or is_as_registered(passage.exit, registered)
+
+  claim every flag in axles.mismatches(passage, :found(registered), tolerance) {
+    flag is :axle_count(_)
+  }
+}
+
 // Unless the operator sets a tolerance, no other vehicle gets through without a flag.
 pub proof fn any_difference_is_flagged(passage: Passage, registered: List<RegisteredAxle>) {
   claim if axles.mismatches(passage, :found(registered)).is_empty() {
@@ -217,15 +231,48 @@ pub proof fn no_loop_hides_a_mismatch(
   require seen.size == registered.size, at < seen.size
 
   claim if at > 0 and (Int(seen[at].gap_mm) - registered[at].gap_mm).abs() > tolerance {
-    any flag in flags { flag is :gap(axle, _) and axle == at }
+    any flag in flags { flag is :gap(axle, _) | :loop_gap(axle, _) and axle == at }
   }
 
   claim if seen[at].wheels != registered[at].wheels {
-    any flag in flags { flag is :wheels(axle, _) and axle == at }
+    any flag in flags {
+      flag is :wheels(axle, _) | :loop_wheels(axle, _) and axle == at
+    }
   }
 
   claim if not seen[at].is_grounded and not registered[at].is_liftable {
-    any flag in flags { flag is :lifted(axle) and axle == at }
+    any flag in flags { flag is :lifted(axle) | :loop_lifted(axle, _) and axle == at }
+  }
+
+  // These name the flag that each mismatch raises, first if both loops are compared, then if one
+  // is.
+  spec axle = registered[at]
+  if passage.entry.size == passage.exit.size {
+    spec entry = passage.entry[at]
+    spec exit = passage.exit[at]
+    spec gaps = Readings { entry: entry.gap_mm, exit: exit.gap_mm, registered: axle.gap_mm }
+    spec wheels = Readings { entry: entry.wheels, exit: exit.wheels, registered: axle.wheels }
+    flagged_if_due(:gap(at, gaps), passage, registered, tolerance)
+    flagged_if_due(:wheels(at, wheels), passage, registered, tolerance)
+    flagged_if_due(:lifted(at), passage, registered, tolerance)
+  } else {
+    spec source = if seen == passage.entry { Loop.entry } else { Loop.exit }
+    spec gap = LoopReading { source, seen: seen[at].gap_mm, registered: axle.gap_mm }
+    spec wheels = LoopReading { source, seen: seen[at].wheels, registered: axle.wheels }
+    flagged_if_due(:loop_gap(at, gap), passage, registered, tolerance)
+    flagged_if_due(:loop_wheels(at, wheels), passage, registered, tolerance)
+    flagged_if_due(:loop_lifted(at, source), passage, registered, tolerance)
+  }
+}
+
+proof fn flagged_if_due(
+  flag: Flag,
+  passage: Passage,
+  registered: List<RegisteredAxle>,
+  tolerance: u32,
+) {
+  claim if axles.is_due(flag, passage, :found(registered), tolerance) {
+    axles.mismatches(passage, :found(registered), tolerance).has(flag)
   }
 }
 

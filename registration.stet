@@ -11,6 +11,11 @@ pub type Registration = found(List<RegisteredAxle>) | not_registered | unavailab
 // What each loop saw, beside what the registration says.
 pub data Readings { entry: Size, exit: Size, registered: Size }
 
+pub type Loop = entry | exit
+
+// What just one loop saw, beside what the registration says.
+pub data LoopReading { source: Loop, seen: Size, registered: Size }
+
 // Why a passage is flagged. An axle is named by its index in the passage's lists, from 0.
 pub type Flag =
   | not_registered
@@ -19,11 +24,20 @@ pub type Flag =
   | wheels(axle: Size, Readings)
   | gap(axle: Size, Readings)
   | lifted(axle: Size)
+  // These stand in for the last three when just one loop reported the registered number of axles.
+  // The index is in that loop's list.
+  | loop_wheels(axle: Size, LoopReading)
+  | loop_gap(axle: Size, LoopReading)
+  | loop_lifted(axle: Size, Loop)
 
 Readings is Shown {
   fn text(self) -> Text {
     "{@entry} at the entry, {@exit} at the exit, {@registered} registered"
   }
+}
+
+LoopReading is Shown {
+  fn text(self) -> Text { "{@seen} at the {@source.name}, {@registered} registered" }
 }
 
 // People number axles from 1.
@@ -34,14 +48,18 @@ Flag is Shown {
       :registration_unavailable => "the registration couldn't be looked up"
       :axle_count(readings) => "number of axles: {readings}"
       :wheels(axle, readings) => "wheels on axle {axle + 1}: {readings}"
+      :loop_wheels(axle, reading) => "wheels on axle {axle + 1}: {reading}"
       :gap(axle, readings) => "gap before axle {axle + 1}, in mm: {readings}"
-      :lifted(axle) => "axle {axle + 1} was lifted, but isn't registered as liftable"
+      :loop_gap(axle, reading) => "gap before axle {axle + 1}, in mm: {reading}"
+      :lifted(axle) | :loop_lifted(axle, _) =>
+        "axle {axle + 1} was lifted, but isn't registered as liftable"
     }
   }
 }
 
 // Lists each way in which either loop's report differs from the registration, front first. A gap
-// may be off by up to gap_tolerance_mm.
+// may be off by up to gap_tolerance_mm. A loop with the wrong number of axles is flagged for that
+// alone.
 pub fn mismatches(
   passage: Passage,
   registration: Registration,
@@ -73,9 +91,19 @@ fn layout_mismatches(
 
   claim is_front_first(result)
 
-  // If the counts differ, nothing says which axle is which, so they aren't compared one by one.
+  // In a report with the wrong number of axles, nothing says which is which, so they aren't
+  // compared one by one. The other loop's report still may be.
   counts = Readings { entry: entry.size, exit: exit.size, registered: registered.size }
-  if counts.differ_by_more_than(0) { return [:axle_count(counts)] }
+  if counts.differ_by_more_than(0) {
+    var flags: List<Flag> = [:axle_count(counts)]
+    if entry.size == registered.size {
+      flags.append(loop_mismatches(:entry, entry, registered, gap_tolerance_mm))
+    } else if exit.size == registered.size {
+      flags.append(loop_mismatches(:exit, exit, registered, gap_tolerance_mm))
+    }
+
+    return flags
+  }
 
   var flags = List<Flag>()
   for at, axle in registered {
@@ -97,6 +125,44 @@ fn layout_mismatches(
 
     is_lifted = not entry[at].is_grounded or not exit[at].is_grounded
     if is_lifted and not axle.is_liftable { flags.push(:lifted(at)) }
+  }
+
+  flags
+}
+
+// Compares one loop's report with the registration, axle by axle.
+fn loop_mismatches(
+  source: Loop,
+  seen: [Axle],
+  registered: [RegisteredAxle],
+  gap_tolerance_mm: u32,
+) -> List<Flag> {
+  proved require seen.size == registered.size
+  claim every flag: Flag {
+    result.has(flag) == is_loop_mismatch(flag, source, seen, registered, gap_tolerance_mm)
+  }
+
+  claim is_front_first(result) and every flag in result { rank(flag) >= 0 }
+
+  var flags = List<Flag>()
+  for at, axle in registered {
+    invariant every flag: Flag {
+      flags.has(flag)
+        == (is_loop_mismatch(flag, source, seen, registered, gap_tolerance_mm)
+          and rank(flag) < 3 * at)
+    }
+
+    invariant is_front_first(flags) and every flag in flags { 0 <= rank(flag) < 3 * at }
+
+    gap = LoopReading { source, seen: seen[at].gap_mm, registered: axle.gap_mm }
+    if at > 0 and (gap.seen - gap.registered).abs() > gap_tolerance_mm {
+      flags.push(:loop_gap(at, gap))
+    }
+
+    wheels = LoopReading { source, seen: seen[at].wheels, registered: axle.wheels }
+    if wheels.seen != wheels.registered { flags.push(:loop_wheels(at, wheels)) }
+
+    if not seen[at].is_grounded and not axle.is_liftable { flags.push(:loop_lifted(at, source)) }
   }
 
   flags
@@ -130,8 +196,12 @@ pub spec fn is_mismatch(
   tolerance: Int,
 ) -> Bool {
   if entry.size != registered.size or exit.size != registered.size {
-    return flag is :axle_count(counts)
-      and shows_difference(counts, entry.size, exit.size, registered.size, 0)
+    if flag is :axle_count(counts) {
+      return shows_difference(counts, entry.size, exit.size, registered.size, 0)
+    }
+
+    return is_loop_mismatch(flag, :entry, entry, registered, tolerance)
+      or is_loop_mismatch(flag, :exit, exit, registered, tolerance)
   }
 
   match flag {
@@ -148,6 +218,29 @@ pub spec fn is_mismatch(
     :lifted(at) => at < registered.size
       and not (registered[at].is_liftable or (entry[at].is_grounded and exit[at].is_grounded))
     :not_registered | :registration_unavailable | :axle_count(_) => false
+    :loop_gap(_, _) | :loop_wheels(_, _) | :loop_lifted(_, _) => false
+  }
+}
+
+pub spec fn is_loop_mismatch(
+  flag: Flag,
+  source: Loop,
+  seen: [Axle],
+  registered: [RegisteredAxle],
+  tolerance: Int,
+) -> Bool {
+  seen.size == registered.size and match flag {
+    :loop_gap(at, gap) => 0 < at < registered.size
+      and gap == LoopReading { source, seen: seen[at].gap_mm, registered: registered[at].gap_mm }
+      and not (gap.registered - tolerance <= gap.seen <= gap.registered + tolerance)
+    :loop_wheels(at, wheels) => at < registered.size
+      and wheels == LoopReading { source, seen: seen[at].wheels, registered: registered[at].wheels }
+      and wheels.seen != wheels.registered
+    :loop_lifted(at, named) => at < registered.size
+      and named == source
+      and not (registered[at].is_liftable or seen[at].is_grounded)
+    :not_registered | :registration_unavailable | :axle_count(_) => false
+    :gap(_, _) | :wheels(_, _) | :lifted(_) => false
   }
 }
 
@@ -175,8 +268,8 @@ pub spec fn is_front_first(flags: [Flag]) -> Bool {
 pub spec fn rank(flag: Flag) -> Int {
   match flag {
     :not_registered | :registration_unavailable | :axle_count(_) => -1
-    :gap(axle, _) => 3 * axle
-    :wheels(axle, _) => 3 * axle + 1
-    :lifted(axle) => 3 * axle + 2
+    :gap(axle, _) | :loop_gap(axle, _) => 3 * axle
+    :wheels(axle, _) | :loop_wheels(axle, _) => 3 * axle + 1
+    :lifted(axle) | :loop_lifted(axle, _) => 3 * axle + 2
   }
 }

@@ -1,5 +1,5 @@
 // Passages on which the two loops report different things.
-import axles { Axle, Passage, RegisteredAxle, Row }
+import axles { Axle, Loop, LoopReading, Passage, Readings, RegisteredAxle, Row }
 
 fn down(gap_mm: u32, wheels: u8 = 2) -> Axle { Axle { gap_mm, wheels, is_grounded: true } }
 fn up(gap_mm: u32, wheels: u8 = 2) -> Axle { Axle { gap_mm, wheels, is_grounded: false } }
@@ -129,6 +129,23 @@ test "after the entry's miscount, the exit is compared with the usual tolerance 
     "gap before axle 3, in mm: 1401 at the exit, 1350 registered",
     "wheels on axle 3: 2 at the exit, 4 registered",
   ]
+}
+
+test "the flags for one loop tell the caller which it was" {
+  seen = [down(0), up(3951, 4), down(1350, 4)]
+  (source, entry, exit) = each((Loop.entry, seen[..], seen[..1]), (Loop.exit, seen[..1], seen[..]))
+  expect axles.mismatches(Passage { plate: "AB12", entry, exit }, :found(registered_truck), 50) == [
+    :axle_count(Readings { entry: entry.size, exit: exit.size, registered: 3 }),
+    :loop_gap(1, LoopReading { source, seen: 3951, registered: 3900 }),
+    :loop_wheels(1, LoopReading { source, seen: 4, registered: 2 }),
+    :loop_lifted(1, source),
+  ]
+}
+
+test "one loop's front gap and liftable axle aren't flagged, nor is what the other saw lifted" {
+  registered = [registered_car[0], RegisteredAxle { ..registered_car[1], is_liftable: true }]
+  expect flags([down(25_000), up(2700)], [up(0)], registered)
+    == ["number of axles: 2 at the entry, 1 at the exit, 2 registered"]
 }
 
 test "if neither loop has the registered number of axles, that's the only flag" {

@@ -1,8 +1,10 @@
 // What a person reads for each flag and each reason for a review.
-import axles { Axle, Flag, Passage, Readings, ReviewReason }
+import axles { Axle, Flag, LoopReading, Passage, Readings, ReviewReason }
 
 test "each flag has its own words, and numbers the axles from 1" {
   readings = Readings { entry: 4, exit: 6, registered: 2 }
+  entry = LoopReading { source: :entry, seen: 4, registered: 2 }
+  exit = LoopReading { source: :exit, seen: 6, registered: 2 }
   (flag, words) = each(
     (Flag.not_registered, "the plate isn't registered"),
     (:registration_unavailable, "the registration couldn't be looked up"),
@@ -13,6 +15,12 @@ test "each flag has its own words, and numbers the axles from 1" {
     (:gap(11, readings), "gap before axle 12, in mm: 4 at the entry, 6 at the exit, 2 registered"),
     (:lifted(0), "axle 1 was lifted, but isn't registered as liftable"),
     (:lifted(11), "axle 12 was lifted, but isn't registered as liftable"),
+    (:loop_wheels(0, entry), "wheels on axle 1: 4 at the entry, 2 registered"),
+    (:loop_wheels(11, exit), "wheels on axle 12: 6 at the exit, 2 registered"),
+    (:loop_gap(1, entry), "gap before axle 2, in mm: 4 at the entry, 2 registered"),
+    (:loop_gap(11, exit), "gap before axle 12, in mm: 6 at the exit, 2 registered"),
+    (:loop_lifted(0, :entry), "axle 1 was lifted, but isn't registered as liftable"),
+    (:loop_lifted(11, :exit), "axle 12 was lifted, but isn't registered as liftable"),
   )
 
   expect "{flag}" == words
