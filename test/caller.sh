@@ -55,6 +55,14 @@ trap 'rm -rf "$work"' EXIT
 test "$(tmp/example2 "OK 1")" = "OK 1: any
 flag: the registration couldn't be looked up"
 
+# The third reads a table. It refuses a misspelled key, which would otherwise lose its bound.
+readme_block json 1 >table.json
+test "$(tmp/example3)" = "five axles: truck"
+readme_block json 1 | sed s/axles/axels/ >table.json
+if tmp/example3 >tmp/printed 2>tmp/refusal; then exit 1; fi
+test ! -s tmp/printed
+grep -q axels tmp/refusal
+
 # A lookup can read memory, read a file, log and print.
 cat >src/main.stet <<'END'
 import io
