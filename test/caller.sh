@@ -171,7 +171,20 @@ fn main() {
   assessment = axles.assess(passage, [Row { class: "train" }], _ => :found(registered))
   :classified(class, layout) = assessment.verdict else return
   Console.print("{class} {layout.axle_count()} {layout.wheelbase_mm} {assessment.flags.size}")
+
+  // The exit reads one gap a millimetre short.
+  var misread = copy seen
+  misread[1].gap_mm -= 1
+  rows = [Row { class: "train", wheelbase_mm: :at_least(layout.wheelbase_mm) }]
+  :review(:loops_disagree(entry, exit)) = axles.classify(Passage { ..passage, exit: misread }, rows)
+    else return
+  Console.print("{entry.layout.wheelbase_mm} {exit.layout.wheelbase_mm}")
+
+  // The entry misses an axle.
+  Console.print("{axles.mismatches(Passage { ..passage, entry: seen[1..] }, :found(registered)).size}")
 }
 END
 stet build --dev -o tmp/long >/dev/null
-test "$(tmp/long)" = "train 500001 4294967295000000 500000"
+test "$(tmp/long)" = "train 500001 4294967295000000 500000
+4294967295000000 4294967294999999
+500001"
