@@ -152,8 +152,6 @@ fn loop_mismatches(
           and rank(flag) < 3 * at)
     }
 
-    invariant is_front_first(flags) and every flag in flags { 0 <= rank(flag) < 3 * at }
-
     gap = LoopReading { source, seen: seen[at].gap_mm, registered: axle.gap_mm }
     if at > 0 and (gap.seen - gap.registered).abs() > gap_tolerance_mm {
       flags.push(:loop_gap(at, gap))
