@@ -1,25 +1,31 @@
 # Notes
 
 ## Open questions about the spec
-None.
+- May a trailer with no plate, such as a dolly, run ahead of one that has a plate? Only the last vehicle's allowance counts, and the registered axles are joined with none between them. So such a rig is usually flagged, even if the vehicle ahead of the dolly has an allowance. For now, rule 8 takes "no more than I may" to mean axles behind the last plate.
 
 ## Rules that must always hold
 1. I'm charged for an axle only if it was on the road at both the entry and the exit, and for every axle that was.
 2. In every layout that's reported, the gaps add up to the wheelbase, which is the distance from my first counted axle to my last.
 3. If the entry and the exit reported different numbers of axles, lifted or not, my passage goes to review and gets no class.
 4. My class comes from the operator's table, by my counted axles and their gaps alone.
-5. Nothing that my registration says, and no trouble in finding it, changes my class. That's so long as the lookup returns: one that panics or hangs takes `assess` with it, and I get no verdict.
-6. Every mismatch between my registration and a loop that reported the registered number of axles is flagged with its reason, whatever the other loop reported, and a vehicle that matches is never flagged. A loop that reported another number is flagged for that alone. A gap is a mismatch only if it's off by more than the tolerance, and a lifted axle only if it isn't registered as liftable.
+5. Nothing that my registration says, and no trouble in finding it, changes my class. No trailer's plate, registration or allowance changes my verdict. That's so long as the lookup returns: one that panics or hangs takes `assess` with it, and I get no verdict.
+6. Every mismatch between a loop with an acceptable number of axles and a compared vehicle is flagged with its reason, against that vehicle, whatever the other loop reported. A loop that reported another number is flagged for that alone. A gap is a mismatch only if it's off by more than the tolerance, and a lifted axle only if it isn't registered as liftable.
 7. I'm given a class only if both loops' readings of my counted axles give that class, and then I always am. Swapping the two reports never changes my class.
+8. If my vehicle and trailers are each as registered, I tow no more than I may, and both loops read me truly, I'm never flagged, however long my couplings are.
+9. Trouble in finding a trailer's registration never hides a gap, wheel or lifting mismatch on a vehicle ahead of it.
+
+The compared vehicles are the towing vehicle and its trailers, up to the first whose registration wasn't found, and N is the total of their registered axles. If every registration was found, an acceptable number is from N to N plus the last vehicle's allowance. Otherwise it's at least N. If the towing vehicle's wasn't found, nothing is compared.
 
 ## Other rules
-- The front axle's gap is ignored, in a loop's report and in a registration, since it has no axle of the same vehicle before it.
+- The gap before each vehicle's front axle is never compared, since it has no axle of the same vehicle before it. A trailer's is still part of the layout.
 - Impossible readings are left to the table. A gap of 0, an axle with no wheels or a vehicle with one counted axle gets a class if a row fits it, so an operator refuses them with lower bounds in each row.
 - A row doesn't fit a vehicle that has fewer gaps or axles than the row's lists. The vehicle may have more.
 - A lifted axle is still compared with the registration, so it isn't taken to be missing. It's flagged unless it's registered as liftable.
 - The gap tolerance is the operator's, and 0 by default.
-- The lookup is `readonly`, and the package needs no grants. A caller with a remote register asks it first, and it's up to them to ask for the right plate.
+- The lookup is `readonly`, and the package needs no grants. A caller with a remote register asks it first, and it's up to them to ask for the right plates.
 - Two rows have the same class only if it's spelled exactly alike in both.
-- The plate goes to the lookup just as it was given, once for each passage, even one that goes to review.
+- Each plate goes to the lookup once, just as it was given, the towing vehicle's first and then the trailers' in order. That holds for a repeated plate, after a failed lookup, and on a review.
+- A repeated plate stands for another vehicle each time, and isn't flagged for being repeated.
+- A registration with no axles is still a vehicle, so if it's the last, its allowance is the one that counts.
 - A flag holds an axle's index in the passage's lists, from 0. Its text numbers the axles from 1.
 - One axle's flags come in this order: its gap, its wheels, its lifting.
