@@ -1,5 +1,5 @@
 // What a person reads for each flag and each reason for a review.
-import axles { Axle, Flag, LoopReading, Passage, Readings, ReviewReason }
+import axles { Axle, Counts, Flag, LoopReading, Passage, Readings, ReviewReason }
 
 test "each flag has its own words, and numbers the axles from 1" {
   readings = Readings { entry: 4, exit: 6, registered: 2 }
@@ -9,6 +9,10 @@ test "each flag has its own words, and numbers the axles from 1" {
     (Flag.not_registered, "the plate isn't registered"),
     (:registration_unavailable, "the registration couldn't be looked up"),
     (:axle_count(readings), "number of axles: 4 at the entry, 6 at the exit, 2 registered"),
+    (
+      :axle_count_outside(Counts { entry: 1, exit: 6, least: 2, most: 4 }),
+      "number of axles: 1 at the entry, 6 at the exit, 2 to 4 expected",
+    ),
     (:wheels(0, readings), "wheels on axle 1: 4 at the entry, 6 at the exit, 2 registered"),
     (:wheels(11, readings), "wheels on axle 12: 4 at the entry, 6 at the exit, 2 registered"),
     (:gap(1, readings), "gap before axle 2, in mm: 4 at the entry, 6 at the exit, 2 registered"),
