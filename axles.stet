@@ -6,8 +6,9 @@ must be proved
 
 part counting, classes, registration
 
-// What the two sensor loops reported of one vehicle. Each lists every axle, front first.
-pub data Passage { plate: Text, entry: List<Axle>, exit: List<Axle> }
+// What the two sensor loops reported of one vehicle and what it tows. Each lists every axle, front
+// first. `trailers` has the trailers' plates, also front first.
+pub data Passage { plate: Text, entry: List<Axle>, exit: List<Axle>, trailers: List<Text> = [] }
 
 pub type Verdict = classified(class: Text, layout: Layout) | review(ReviewReason)
 
@@ -31,10 +32,10 @@ ReviewReason is Shown {
 
 pub data Assessment { verdict: Verdict, flags: List<Flag> }
 
-// Classifies a passage, and checks it against the registration of its plate. The lookup is called
-// once, even for a passage that goes to review. It can't fail, since that would cost the passage
-// its class, so one that gets no answer returns :unavailable. Nor can it send an HTTP request, so
-// ask a remote register first, and pass `_ => registration`.
+// Classifies a passage, and checks it against the registrations of its plates. The lookup is called
+// once for each, front first, even for a passage that goes to review. It can't fail, since that
+// would cost the passage its class, so one that gets no answer returns :unavailable. Nor can it
+// send an HTTP request, so ask a remote register first, and pass a lookup that reads its answers.
 pub fn assess(
   passage: Passage,
   rows: [Row],
@@ -44,7 +45,9 @@ pub fn assess(
   claim result.verdict == classify(passage, rows)
 
   verdict = classify(passage, rows)
-  Assessment { verdict, flags: mismatches(passage, look_up(passage.plate), gap_tolerance_mm) }
+  registration = look_up(passage.plate)
+  trailers = passage.trailers.map(plate => look_up(plate))
+  Assessment { verdict, flags: mismatches(passage, registration, gap_tolerance_mm, trailers) }
 }
 
 // Gives a passage the class that both loops' readings of its counted axles have in the table, or

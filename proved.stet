@@ -271,7 +271,7 @@ proof fn flagged_if_due(
   registered: List<RegisteredAxle>,
   tolerance: u32,
 ) {
-  claim if axles.is_due(flag, passage, :found(registered), tolerance) {
+  claim if axles.is_due(flag, passage, axles.rig_of(passage, :found(registered), []), tolerance) {
     axles.mismatches(passage, :found(registered), tolerance).has(flag)
   }
 }

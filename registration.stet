@@ -1,4 +1,4 @@
-// Compares a passage with the vehicle's registration.
+// Compares a passage with the registrations of the towing vehicle and its trailers.
 
 part of axles
 
@@ -17,8 +17,9 @@ pub type Registration =
 // What each loop saw, beside what the registration says.
 pub data Readings { entry: Size, exit: Size, registered: Size }
 
-// How many axles each loop saw, beside the least and the most that are acceptable.
-pub data Counts { entry: Size, exit: Size, least: Size, most: Int }
+// How many axles each loop saw, beside the least and the most that are acceptable. There's no
+// most if a trailer's registration wasn't found.
+pub data Counts { entry: Size, exit: Size, least: Size, most: Int? }
 
 pub type Loop = entry | exit
 
@@ -40,6 +41,8 @@ pub type Flag =
   | loop_lifted(axle: Size, Loop)
   // This stands in for :axle_count when more than one number is acceptable.
   | axle_count_outside(Counts)
+  // Holds a flag about the plate or an axle of a trailer. Trailers are numbered from 1.
+  | trailer(number: Size, Flag)
 
 Readings is Shown {
   fn text(self) -> Text {
@@ -49,7 +52,8 @@ Readings is Shown {
 
 Counts is Shown {
   fn text(self) -> Text {
-    "{@entry} at the entry, {@exit} at the exit, {@least} to {@most} expected"
+    limits = if @most is some(most) { "{@least} to {most}" } else { "at least {@least}" }
+    "{@entry} at the entry, {@exit} at the exit, {limits} expected"
   }
 }
 
@@ -71,49 +75,100 @@ Flag is Shown {
       :loop_gap(axle, reading) => "gap before axle {axle + 1}, in mm: {reading}"
       :lifted(axle) | :loop_lifted(axle, _) =>
         "axle {axle + 1} was lifted, but isn't registered as liftable"
+      :trailer(number, flag) => "trailer {number}: {flag}"
     }
   }
 }
 
-// Lists each way in which either loop's report differs from the registration, front first. A gap
-// may be off by up to gap_tolerance_mm. A loop with an unacceptable number of axles is flagged for
-// that alone, and the axles after the registered ones aren't compared.
+// Lists the plates whose registrations weren't found, an unacceptable number of axles, and then
+// each way in which either loop's report differs from the registrations, front first. A gap may be
+// off by up to gap_tolerance_mm. `trailers` has the registrations of the passage's trailers, in
+// order. A trailer that's given none couldn't be looked up, and spare ones are ignored.
 pub fn mismatches(
   passage: Passage,
   registration: Registration,
   gap_tolerance_mm: u32 = 0,
+  trailers: [Registration] = [],
 ) -> List<Flag> {
   claim every flag: Flag {
-    result.has(flag) == is_due(flag, passage, registration, gap_tolerance_mm)
+    result.has(flag)
+      == is_due(flag, passage, rig_of(passage, registration, trailers), gap_tolerance_mm)
   }
 
-  claim is_front_first(result)
+  claim is_in_order(result)
 
-  (registered, allowance) = registration.details() else return [
-    if registration is :not_registered { :not_registered } else { :registration_unavailable },
-  ]
+  rig = Rig { towing: registration, trailers, size: passage.trailers.size + 1 }
+  var flags = rig.plate_flags()
+  counts = rig.counts(passage) else return flags
+  is_entry_compared = counts.accepts(counts.entry)
+  is_exit_compared = counts.accepts(counts.exit)
+  if not (is_entry_compared and is_exit_compared) { flags.push(counts.flag()) }
 
-  counts = Counts {
-    entry: passage.entry.size,
-    exit: passage.exit.size,
-    least: registered.size,
-    most: registered.size + allowance,
-  }
+  // Nothing says which axle is which in a report with an unacceptable number of them, or behind a
+  // vehicle whose registration wasn't found.
+  var first = 0
+  for number in 0..rig.size {
+    (axles, _) = rig.registration(number).details() else break
+    vehicle = Vehicle { number, first, axles }
+    if is_entry_compared and is_exit_compared {
+      vehicle.compare(passage.entry, passage.exit, gap_tolerance_mm, edit flags)
+    } else if is_entry_compared {
+      vehicle.compare_loop(:entry, passage.entry, gap_tolerance_mm, edit flags)
+    } else if is_exit_compared {
+      vehicle.compare_loop(:exit, passage.exit, gap_tolerance_mm, edit flags)
+    }
 
-  if counts.accepts(counts.entry) and counts.accepts(counts.exit) {
-    return layout_mismatches(passage.entry, passage.exit, registered, gap_tolerance_mm)
-  }
-
-  // In a report with an unacceptable number of axles, nothing says which is which, so they aren't
-  // compared one by one. The other loop's report still may be.
-  var flags: List<Flag> = [counts.flag()]
-  if counts.accepts(counts.entry) {
-    flags.append(loop_mismatches(:entry, passage.entry, registered, gap_tolerance_mm))
-  } else if counts.accepts(counts.exit) {
-    flags.append(loop_mismatches(:exit, passage.exit, registered, gap_tolerance_mm))
+    first += axles.size
   }
 
   flags
+}
+
+// The registrations of a passage's vehicles. Vehicle 0 tows the others, so a trailer's number is
+// also its place.
+type Rig { towing: read Registration, trailers: [Registration], size: Size }
+
+const not_given: Registration = :unavailable
+
+fn Rig.registration(self, vehicle: Size) -> read Registration {
+  if vehicle == 0 { @towing } else { @trailers.get(vehicle - 1) else not_given }
+}
+
+fn Rig.plate_flags(self) -> List<Flag> {
+  var flags = List<Flag>()
+  for vehicle in 0..@size {
+    match @registration(vehicle) {
+      :not_registered => flags.push(against(vehicle, :not_registered))
+      :unavailable => flags.push(against(vehicle, :registration_unavailable))
+      :found(_) | :found_with_allowance(_, _) => {}
+    }
+  }
+
+  flags
+}
+
+// Returns none if the towing vehicle's registration wasn't found, since nothing is then compared.
+fn Rig.counts(self, passage: Passage) -> Counts? {
+  (axles, allowance) = try @towing.details()
+  var counts = Counts {
+    entry: passage.entry.size,
+    exit: passage.exit.size,
+    least: axles.size,
+    most: axles.size + allowance,
+  }
+
+  for vehicle in 1..@size {
+    (trailer_axles, trailer_allowance) = @registration(vehicle).details()
+      else return Counts { ..counts, most: none }
+    counts.least += trailer_axles.size
+    counts.most = counts.least + trailer_allowance
+  }
+
+  counts
+}
+
+fn against(vehicle: Size, take flag: Flag) -> Flag {
+  if vehicle == 0 { flag } else { :trailer(vehicle, flag) }
 }
 
 // Returns the registered axles and the allowance, or none if the lookup didn't find them.
@@ -125,86 +180,121 @@ fn Registration.details(self) -> ([RegisteredAxle], Size)? {
   }
 }
 
-fn Counts.accepts(self, count: Size) -> Bool { @least <= count <= @most }
+fn Counts.accepts(self, count: Size) -> Bool {
+  @least <= count and not (@most is some(most) and count > most)
+}
 
 fn Counts.flag(self) -> Flag {
   if @most != @least { return :axle_count_outside(self) }
   :axle_count(Readings { entry: @entry, exit: @exit, registered: @least })
 }
 
+// A vehicle that's compared. Its front axle is at `first` in the loops' reports.
+type Vehicle { number: Size, first: Size, axles: [RegisteredAxle] }
+
 // Compares both loops' reports with the registration, axle by axle.
-fn layout_mismatches(
+fn Vehicle.compare(
+  self,
   entry: [Axle],
   exit: [Axle],
-  registered: [RegisteredAxle],
   gap_tolerance_mm: u32,
-) -> List<Flag> {
-  proved require entry.size >= registered.size, exit.size >= registered.size
+  edit flags: List<Flag>,
+) {
+  proved require @first + @axles.size <= min(entry.size, exit.size)
+  proved require is_in_order(flags) and stop_short_of(@first, flags)
   claim every flag: Flag {
-    result.has(flag) == is_mismatch(flag, entry, exit, registered, gap_tolerance_mm)
+    flags.has(flag)
+      == ((old flags).has(flag)
+        or (is_against(@number, flag)
+          and is_mismatch(without_trailer(flag), entry, exit, @first, @axles, gap_tolerance_mm)))
   }
 
-  claim is_front_first(result)
+  claim is_in_order(flags) and stop_short_of(@first + @axles.size, flags)
 
-  var flags = List<Flag>()
-  for at, axle in registered {
+  for own, axle in @axles {
     invariant every flag: Flag {
       flags.has(flag)
-        == (is_mismatch(flag, entry, exit, registered, gap_tolerance_mm)
-          and flag is :gap(about, _) | :wheels(about, _) | :lifted(about)
-          and about < at)
+        == ((old flags).has(flag)
+          or (is_against(@number, flag)
+            and is_mismatch(without_trailer(flag), entry, exit, @first, @axles, gap_tolerance_mm)
+            and rank(flag) < 3 * (@first + own)))
     }
 
     // The flags so far are for earlier axles, so this axle's belong after them.
-    invariant is_front_first(flags) and every flag in flags { rank(flag) < 3 * at }
+    invariant is_in_order(flags) and stop_short_of(@first + own, flags)
 
+    at = @first + own
     gaps = Readings { entry: entry[at].gap_mm, exit: exit[at].gap_mm, registered: axle.gap_mm }
-    if at > 0 and gaps.differ_by_more_than(gap_tolerance_mm) { flags.push(:gap(at, gaps)) }
+    if own > 0 and gaps.differ_by_more_than(gap_tolerance_mm) {
+      flags.push(against(@number, :gap(at, gaps)))
+    }
 
     wheels = Readings { entry: entry[at].wheels, exit: exit[at].wheels, registered: axle.wheels }
-    if wheels.differ_by_more_than(0) { flags.push(:wheels(at, wheels)) }
+    if wheels.differ_by_more_than(0) { flags.push(against(@number, :wheels(at, wheels))) }
 
     is_lifted = not entry[at].is_grounded or not exit[at].is_grounded
-    if is_lifted and not axle.is_liftable { flags.push(:lifted(at)) }
+    if is_lifted and not axle.is_liftable { flags.push(against(@number, :lifted(at))) }
   }
-
-  flags
 }
 
 // Compares one loop's report with the registration, axle by axle.
-fn loop_mismatches(
+fn Vehicle.compare_loop(
+  self,
   source: Loop,
   seen: [Axle],
-  registered: [RegisteredAxle],
   gap_tolerance_mm: u32,
-) -> List<Flag> {
-  proved require seen.size >= registered.size
+  edit flags: List<Flag>,
+) {
+  proved require @first + @axles.size <= seen.size
+  proved require is_in_order(flags) and stop_short_of(@first, flags)
   claim every flag: Flag {
-    result.has(flag) == is_loop_mismatch(flag, source, seen, registered, gap_tolerance_mm)
+    flags.has(flag)
+      == ((old flags).has(flag)
+        or (is_against(@number, flag)
+          and is_loop_mismatch(
+            without_trailer(flag),
+            source,
+            seen,
+            @first,
+            @axles,
+            gap_tolerance_mm,
+          )))
   }
 
-  claim is_front_first(result) and every flag in result { rank(flag) >= 0 }
+  claim is_in_order(flags) and stop_short_of(@first + @axles.size, flags)
 
-  var flags = List<Flag>()
-  for at, axle in registered {
+  for own, axle in @axles {
     invariant every flag: Flag {
       flags.has(flag)
-        == (is_loop_mismatch(flag, source, seen, registered, gap_tolerance_mm)
-          and rank(flag) < 3 * at)
+        == ((old flags).has(flag)
+          or (is_against(@number, flag)
+            and is_loop_mismatch(
+              without_trailer(flag),
+              source,
+              seen,
+              @first,
+              @axles,
+              gap_tolerance_mm,
+            )
+            and rank(flag) < 3 * (@first + own)))
     }
 
+    // The flags so far are for earlier axles, so this axle's belong after them.
+    invariant is_in_order(flags) and stop_short_of(@first + own, flags)
+
+    at = @first + own
     gap = LoopReading { source, seen: seen[at].gap_mm, registered: axle.gap_mm }
-    if at > 0 and (gap.seen - gap.registered).abs() > gap_tolerance_mm {
-      flags.push(:loop_gap(at, gap))
+    if own > 0 and (gap.seen - gap.registered).abs() > gap_tolerance_mm {
+      flags.push(against(@number, :loop_gap(at, gap)))
     }
 
     wheels = LoopReading { source, seen: seen[at].wheels, registered: axle.wheels }
-    if wheels.seen != wheels.registered { flags.push(:loop_wheels(at, wheels)) }
+    if wheels.seen != wheels.registered { flags.push(against(@number, :loop_wheels(at, wheels))) }
 
-    if not seen[at].is_grounded and not axle.is_liftable { flags.push(:loop_lifted(at, source)) }
+    if not seen[at].is_grounded and not axle.is_liftable {
+      flags.push(against(@number, :loop_lifted(at, source)))
+    }
   }
-
-  flags
 }
 
 fn Readings.differ_by_more_than(self, tolerance: Int) -> Bool {
@@ -213,68 +303,136 @@ fn Readings.differ_by_more_than(self, tolerance: Int) -> Bool {
 
 // The claims are written in terms of these definitions, which are never compiled.
 
+// The registration of each of a passage's vehicles, front first.
+pub spec fn rig_of(
+  passage: Passage,
+  towing: Registration,
+  trailers: [Registration],
+) -> [Registration] {
+  range_list(0, passage.trailers.size + 1).map(vehicle => if vehicle == 0 {
+    towing
+  } else if 0 < vehicle <= trailers.size {
+    trailers[vehicle - 1]
+  } else {
+    :unavailable
+  })
+}
+
 // Whether a flag tells the truth about a passage, and about a mismatch.
-pub spec fn is_due(
+pub spec fn is_due(flag: Flag, passage: Passage, rig: [Registration], tolerance: Int) -> Bool {
+  match flag {
+    :axle_count(_) | :axle_count_outside(_) => is_miscount(flag, passage, rig)
+    :trailer(number, own) => number > 0 and is_due_against(number, own, passage, rig, tolerance)
+    else => is_due_against(0, flag, passage, rig, tolerance)
+  }
+}
+
+pub spec fn is_miscount(flag: Flag, passage: Passage, rig: [Registration]) -> Bool {
+  entry = passage.entry.size
+  exit = passage.exit.size
+  least = axles_ahead_of(compared_count(rig), rig)
+  is_exact = compared_count(rig) == rig.size and last_allowance(rig) == 0
+  compared_count(rig) > 0
+    and not (is_acceptable(entry, rig) and is_acceptable(exit, rig))
+    and match flag {
+      :axle_count(counts) => is_exact and shows_difference(counts, entry, exit, least, 0)
+      :axle_count_outside(counts) => not is_exact
+        and counts.entry == entry
+        and counts.exit == exit
+        and counts.least == least
+        and if compared_count(rig) == rig.size {
+          counts.most is some(most) and most == least + last_allowance(rig)
+        } else {
+          counts.most is none
+        }
+      else => false
+    }
+}
+
+// Whether a flag, without its trailer's number, is due against the vehicle at this place.
+pub spec fn is_due_against(
+  vehicle: Int,
   flag: Flag,
   passage: Passage,
-  registration: Registration,
+  rig: [Registration],
   tolerance: Int,
 ) -> Bool {
-  if registration is :not_registered { return flag is :not_registered }
-  if registration is :unavailable { return flag is :registration_unavailable }
+  if not (0 <= vehicle < rig.size) { return false }
+  if flag is :not_registered { return rig[vehicle] is :not_registered }
+  if flag is :registration_unavailable { return rig[vehicle] is :unavailable }
+  if vehicle >= compared_count(rig) { return false }
 
-  registered = axles_of(registration)
-  most = registered.size + allowance_of(registration)
-  is_entry_compared = registered.size <= passage.entry.size <= most
-  is_exit_compared = registered.size <= passage.exit.size <= most
-  if is_entry_compared and is_exit_compared {
-    return is_mismatch(flag, passage.entry, passage.exit, registered, tolerance)
+  first = axles_ahead_of(vehicle, rig)
+  registered = axles_of(rig[vehicle])
+  if is_acceptable(passage.entry.size, rig) and is_acceptable(passage.exit.size, rig) {
+    is_mismatch(flag, passage.entry, passage.exit, first, registered, tolerance)
+  } else if is_acceptable(passage.entry.size, rig) {
+    is_loop_mismatch(flag, :entry, passage.entry, first, registered, tolerance)
+  } else {
+    is_acceptable(passage.exit.size, rig)
+      and is_loop_mismatch(flag, :exit, passage.exit, first, registered, tolerance)
   }
+}
 
-  match flag {
-    :axle_count(counts) => most == registered.size
-      and shows_difference(counts, passage.entry.size, passage.exit.size, registered.size, 0)
-    :axle_count_outside(counts) => most != registered.size
-      and counts.entry == passage.entry.size
-      and counts.exit == passage.exit.size
-      and counts.least == registered.size
-      and counts.most == most
-    else => (is_entry_compared
-        and is_loop_mismatch(flag, :entry, passage.entry, registered, tolerance))
-      or (is_exit_compared and is_loop_mismatch(flag, :exit, passage.exit, registered, tolerance))
+// The vehicles are compared up to the first whose registration wasn't found.
+pub spec fn compared_count(rig: [Registration]) -> Int {
+  rig.find_where(registration => registration is :not_registered | :unavailable) else rig.size
+}
+
+pub spec fn axles_ahead_of(vehicle: Int, rig: [Registration]) -> Int {
+  if 0 <= vehicle <= rig.size {
+    rig[..vehicle].sum(registration => axles_of(registration).size)
+  } else {
+    0
   }
+}
+
+// Whether a loop may report this many axles.
+pub spec fn is_acceptable(count: Int, rig: [Registration]) -> Bool {
+  least = axles_ahead_of(compared_count(rig), rig)
+  count >= least and (compared_count(rig) < rig.size or count <= least + last_allowance(rig))
 }
 
 pub spec fn axles_of(registration: Registration) -> [RegisteredAxle] {
   if registration is :found(axles) | :found_with_allowance(axles, _) { axles } else { [] }
 }
 
-pub spec fn allowance_of(registration: Registration) -> Int {
-  if registration is :found_with_allowance(_, allowance) { allowance } else { 0 }
+pub spec fn last_allowance(rig: [Registration]) -> Int {
+  if rig.last() is some(:found_with_allowance(_, allowance)) { allowance } else { 0 }
 }
 
+// In these two, the vehicle's front axle is at `first` in the loops' reports.
 pub spec fn is_mismatch(
   flag: Flag,
   entry: [Axle],
   exit: [Axle],
+  first: Int,
   registered: [RegisteredAxle],
   tolerance: Int,
 ) -> Bool {
-  entry.size >= registered.size and exit.size >= registered.size and match flag {
-    :gap(at, gaps) => 0 < at < registered.size
+  end = first + registered.size
+  end <= entry.size and end <= exit.size and match flag {
+    :gap(at, gaps) => first < at < end
       and shows_difference(
         gaps,
         entry[at].gap_mm,
         exit[at].gap_mm,
-        registered[at].gap_mm,
+        registered[at - first].gap_mm,
         tolerance,
       )
-    :wheels(at, wheels) => at < registered.size
-      and shows_difference(wheels, entry[at].wheels, exit[at].wheels, registered[at].wheels, 0)
-    :lifted(at) => at < registered.size
-      and not (registered[at].is_liftable or (entry[at].is_grounded and exit[at].is_grounded))
+    :wheels(at, wheels) => first <= at < end
+      and shows_difference(
+        wheels,
+        entry[at].wheels,
+        exit[at].wheels,
+        registered[at - first].wheels,
+        0,
+      )
+    :lifted(at) => first <= at < end
+      and not (registered[at - first].is_liftable
+        or (entry[at].is_grounded and exit[at].is_grounded))
     :not_registered | :registration_unavailable | :axle_count(_) | :axle_count_outside(_) => false
-    :loop_gap(_, _) | :loop_wheels(_, _) | :loop_lifted(_, _) => false
+    :loop_gap(_, _) | :loop_wheels(_, _) | :loop_lifted(_, _) | :trailer(_, _) => false
   }
 }
 
@@ -282,21 +440,25 @@ pub spec fn is_loop_mismatch(
   flag: Flag,
   source: Loop,
   seen: [Axle],
+  first: Int,
   registered: [RegisteredAxle],
   tolerance: Int,
 ) -> Bool {
-  seen.size >= registered.size and match flag {
-    :loop_gap(at, gap) => 0 < at < registered.size
-      and gap == LoopReading { source, seen: seen[at].gap_mm, registered: registered[at].gap_mm }
+  end = first + registered.size
+  end <= seen.size and match flag {
+    :loop_gap(at, gap) => first < at < end
+      and gap
+        == LoopReading { source, seen: seen[at].gap_mm, registered: registered[at - first].gap_mm }
       and not (gap.registered - tolerance <= gap.seen <= gap.registered + tolerance)
-    :loop_wheels(at, wheels) => at < registered.size
-      and wheels == LoopReading { source, seen: seen[at].wheels, registered: registered[at].wheels }
+    :loop_wheels(at, wheels) => first <= at < end
+      and wheels
+        == LoopReading { source, seen: seen[at].wheels, registered: registered[at - first].wheels }
       and wheels.seen != wheels.registered
-    :loop_lifted(at, named) => at < registered.size
+    :loop_lifted(at, named) => first <= at < end
       and named == source
-      and not (registered[at].is_liftable or seen[at].is_grounded)
+      and not (registered[at - first].is_liftable or seen[at].is_grounded)
     :not_registered | :registration_unavailable | :axle_count(_) | :axle_count_outside(_) => false
-    :gap(_, _) | :wheels(_, _) | :lifted(_) => false
+    :gap(_, _) | :wheels(_, _) | :lifted(_) | :trailer(_, _) => false
   }
 }
 
@@ -313,19 +475,50 @@ pub spec fn shows_difference(
     and (min(entry, exit) < registered - tolerance or max(entry, exit) > registered + tolerance)
 }
 
-// Whether the flags go from the front axle to the back, with none repeated.
-pub spec fn is_front_first(flags: [Flag]) -> Bool {
+// Whether the flags are for the plates, the number of axles and then the axles, each front first,
+// with none repeated.
+pub spec fn is_in_order(flags: [Flag]) -> Bool {
   every later in 0..flags.size {
-    every earlier in 0..later { rank(flags[earlier]) < rank(flags[later]) }
+    every earlier in 0..later { comes_before(flags[earlier], flags[later]) }
+  }
+}
+
+pub spec fn comes_before(a: Flag, b: Flag) -> Bool {
+  stage(a) < stage(b) or (stage(a) == stage(b) and rank(a) < rank(b))
+}
+
+// Whether none of the flags is for the axle at this position, or for one behind it.
+spec fn stop_short_of(at: Int, flags: [Flag]) -> Bool {
+  every flag in flags { stage(flag) < 2 or rank(flag) < 3 * at }
+}
+
+pub spec fn stage(flag: Flag) -> Int {
+  match without_trailer(flag) {
+    :not_registered | :registration_unavailable => 0
+    :axle_count(_) | :axle_count_outside(_) => 1
+    else => 2
   }
 }
 
 // An axle's gap comes before its wheels, and those before its lifting.
 pub spec fn rank(flag: Flag) -> Int {
-  match flag {
-    :not_registered | :registration_unavailable | :axle_count(_) | :axle_count_outside(_) => -1
+  match without_trailer(flag) {
     :gap(axle, _) | :loop_gap(axle, _) => 3 * axle
     :wheels(axle, _) | :loop_wheels(axle, _) => 3 * axle + 1
     :lifted(axle) | :loop_lifted(axle, _) => 3 * axle + 2
+    else => vehicle_of(flag)
   }
+}
+
+// The place of the vehicle that a flag is against.
+pub spec fn vehicle_of(flag: Flag) -> Int {
+  if flag is :trailer(number, _) { number } else { 0 }
+}
+
+pub spec fn is_against(vehicle: Int, flag: Flag) -> Bool {
+  vehicle_of(flag) == vehicle and (flag is :trailer(_, _)) == (vehicle > 0)
+}
+
+pub spec fn without_trailer(flag: Flag) -> Flag {
+  if flag is :trailer(_, own) { own } else { flag }
 }

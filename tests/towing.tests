@@ -1,5 +1,5 @@
 // Vehicles that tow.
-import axles { Assessment, Axle, Counts, Passage, RegisteredAxle, Registration, Row }
+import axles { Assessment, Axle, Counts, Passage, Readings, RegisteredAxle, Registration, Row }
 
 // The README's table.
 const tariff: List<Row> = [
@@ -14,6 +14,10 @@ fn look_up(plate: Str) -> Registration {
   match plate {
     "CAR" => :found_with_allowance([axle(0, 2), axle(2700, 2)], 2)
     "TRACTOR" => :found([axle(0, 2), axle(3700, 4)])
+    "SEMI" =>
+      :found([RegisteredAxle { ..axle(0, 2), is_liftable: true }, axle(1310, 2), axle(1310, 2)])
+    "DRAWBAR" => :found_with_allowance([axle(0, 4), axle(4800, 4)], 1)
+    "DOWN" => :unavailable
     else => :not_registered
   }
 }
@@ -33,7 +37,9 @@ const rig_verdict =
   "heavy truck: wheels [2, 4, 2, 2, 2], gaps [3700, 5600, 1310, 1310] mm, wheelbase 11920 mm"
 
 // A passage on which both loops report alike.
-fn passage_of(seen: [Axle], plate: Str) -> Passage { Passage { plate, entry: seen, exit: seen } }
+fn passage_of(seen: [Axle], plate: Str, trailers: [Text] = []) -> Passage {
+  Passage { plate, entry: seen, exit: seen, trailers }
+}
 
 fn assess(passage: Passage) -> Assessment {
   axles.assess(passage, tariff, look_up, gap_tolerance_mm: 50)
@@ -107,4 +113,125 @@ test "the largest allowance doesn't overflow" {
   expect axles.mismatches(passage_of(rig, ""), registration) == []
   expect axles.mismatches(passage_of([], ""), registration)
     == [:axle_count_outside(Counts { entry: 0, exit: 0, least: 2, most: (1 << 56) + 2 })]
+}
+
+test "a semi on its own plates isn't flagged, and may lift its liftable axle" {
+  expect verdict(passage_of(rig, "TRACTOR", ["SEMI"])) == rig_verdict
+  expect flags(passage_of(rig, "TRACTOR", ["SEMI"])) == []
+
+  empty =
+    passage_of(report([2, 4, 2, 2, 2], [3700, 5600, 1310, 1310], lifted: 3), "TRACTOR", ["SEMI"])
+  expect verdict(empty)
+    == "heavy truck: wheels [2, 4, 2, 2], gaps [3700, 6910, 1310] mm, wheelbase 11920 mm"
+  expect flags(empty) == []
+}
+
+test "a semi on a car's plate is flagged for how its tractor differs" {
+  expect verdict(passage_of(rig, "CAR", ["SEMI"])) == rig_verdict
+  expect flags(passage_of(rig, "CAR", ["SEMI"])) == [
+    "gap before axle 2, in mm: 3700 at the entry, 3700 at the exit, 2700 registered",
+    "wheels on axle 2: 4 at the entry, 4 at the exit, 2 registered",
+  ]
+}
+
+test "each trailer's mismatches name it, and number the axles through the whole report" {
+  seen = report([2, 4, 2, 2, 2, 4, 2, 2], [3700, 5600, 1361, 1360, 4000, 4800, 3000], lifted: 4)
+  passage = passage_of(seen, "TRACTOR", ["SEMI", "DRAWBAR"])
+  expect verdict(passage)
+    == "heavy truck: wheels [2, 4, 2, 2, 4, 2, 2], "
+      + "gaps [3700, 5600, 2721, 4000, 4800, 3000] mm, wheelbase 23821 mm"
+  expect flags(passage) == [
+    "trailer 1: gap before axle 4, in mm: 1361 at the entry, 1361 at the exit, 1310 registered",
+    "trailer 1: axle 4 was lifted, but isn't registered as liftable",
+    "trailer 2: wheels on axle 7: 2 at the entry, 2 at the exit, 4 registered",
+  ]
+  expect assess(passage).flags[1..] == [
+    :trailer(1, :lifted(3)),
+    :trailer(2, :wheels(6, Readings { entry: 2, exit: 2, registered: 4 })),
+  ]
+}
+
+test "only the last vehicle's allowance counts" {
+  seen = report([2, 2, 2, 2, 2, 2], [2700, 3500, 1310, 1310, 3000])
+  expect flags(passage_of(seen, "CAR", ["SEMI"]))
+    == ["number of axles: 6 at the entry, 6 at the exit, 5 registered"]
+}
+
+test "every missing plate is flagged, and only the vehicles ahead of the first are compared" {
+  passage = passage_of(rig, "CAR", ["FAKE", "SEMI", "DOWN"])
+  expect verdict(passage) == rig_verdict
+  expect flags(passage) == [
+    "trailer 1: the plate isn't registered",
+    "trailer 3: the registration couldn't be looked up",
+    "gap before axle 2, in mm: 3700 at the entry, 3700 at the exit, 2700 registered",
+    "wheels on axle 2: 4 at the entry, 4 at the exit, 2 registered",
+  ]
+}
+
+test "without the towing vehicle's registration, nothing is compared" {
+  passage = passage_of(rig, "FAKE", ["SEMI", "DOWN"])
+  expect verdict(passage) == rig_verdict
+  expect flags(passage)
+    == ["the plate isn't registered", "trailer 2: the registration couldn't be looked up"]
+}
+
+test "a loop needs at least the axles that are ahead of a missing registration" {
+  passage = Passage {
+    plate: "TRACTOR",
+    trailers: ["SEMI", "DOWN"],
+    entry: report([2, 4, 2, 2], [3700, 5600, 1310]),
+    exit: report([2, 4, 2, 4, 2], [3700, 5600, 1310, 1310]),
+  }
+
+  expect verdict(passage) == "for review: axle counts differ: 4 at the entry, 5 at the exit"
+  expect flags(passage) == [
+    "trailer 2: the registration couldn't be looked up",
+    "number of axles: 4 at the entry, 5 at the exit, at least 5 expected",
+    "trailer 1: wheels on axle 4: 4 at the exit, 2 registered",
+  ]
+  expect assess(passage).flags[1]
+    == :axle_count_outside(Counts { entry: 4, exit: 5, least: 5, most: none })
+}
+
+test "one loop's miscount doesn't hide a trailer's mismatches" {
+  passage = Passage {
+    plate: "TRACTOR",
+    trailers: ["SEMI"],
+    entry: report([2, 4, 2, 2, 2], [3700, 5600, 1310, 1400], lifted: 5),
+    exit: report([2, 4, 2, 2], [3700, 5600, 1310]),
+  }
+
+  expect verdict(passage) == "for review: axle counts differ: 5 at the entry, 4 at the exit"
+  expect flags(passage) == [
+    "number of axles: 5 at the entry, 4 at the exit, 5 registered",
+    "trailer 1: gap before axle 5, in mm: 1400 at the entry, 1310 registered",
+    "trailer 1: axle 5 was lifted, but isn't registered as liftable",
+  ]
+}
+
+test "a trailer that's given no registration couldn't be looked up, and spare ones are ignored" {
+  passage = passage_of(rig, "TRACTOR", ["SEMI"])
+  tractor = look_up("TRACTOR")
+  expect axles.mismatches(passage, tractor) == [:trailer(1, :registration_unavailable)]
+  expect axles.mismatches(passage, tractor, trailers: [look_up("SEMI")]) == []
+
+  spare = look_up(each("DRAWBAR", "FAKE", "DOWN"))
+  expect axles.mismatches(passage, tractor, trailers: [look_up("SEMI"), spare]) == []
+}
+
+port Register {
+  find(plate: Str) readonly within 1s -> Registration
+}
+
+test "the lookup is asked for each plate in order, even if it's repeated, missing or on a review" {
+  trailers = each(List<Text>(), ["FAKE", "SEMI", "DOWN"], ["CAR", "CAR", "", " ab-12 Ö\n", ""])
+  passage = Passage { plate: each("CAR", "DOWN"), trailers, entry: rig, exit: rig[..each(4, 5)] }
+  plates = [passage.plate] + trailers
+  for plate in plates { Register.find.answer_next(:ok(look_up(plate))) }
+  assessment = axles.assess(passage, tariff, plate => {
+    if Register.find(plate) is :ok(registration) { registration } else { :unavailable }
+  }, gap_tolerance_mm: 50)
+
+  expect Register.find.calls.map(call => call.args.plate) == plates
+  expect assessment == assess(passage)
 }

@@ -13,6 +13,12 @@ test "each flag has its own words, and numbers the axles from 1" {
       :axle_count_outside(Counts { entry: 1, exit: 6, least: 2, most: 4 }),
       "number of axles: 1 at the entry, 6 at the exit, 2 to 4 expected",
     ),
+    (
+      :axle_count_outside(Counts { entry: 1, exit: 6, least: 2, most: none }),
+      "number of axles: 1 at the entry, 6 at the exit, at least 2 expected",
+    ),
+    (:trailer(1, :not_registered), "trailer 1: the plate isn't registered"),
+    (:trailer(12, :lifted(29)), "trailer 12: axle 30 was lifted, but isn't registered as liftable"),
     (:wheels(0, readings), "wheels on axle 1: 4 at the entry, 6 at the exit, 2 registered"),
     (:wheels(11, readings), "wheels on axle 12: 4 at the entry, 6 at the exit, 2 registered"),
     (:gap(1, readings), "gap before axle 2, in mm: 4 at the entry, 6 at the exit, 2 registered"),
