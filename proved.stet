@@ -8,18 +8,26 @@ import ./axles {
 }
 
 // Whatever the lookup answers, the verdict is that of the axles alone, and the flags are those for
-// this plate's registration.
+// these plates' registrations.
 pub fn assess_with(
   passage: Passage,
   rows: [Row],
-  own: Registration,
-  other: Registration,
+  register: Map<Text, Registration>,
   tolerance: u32,
 ) -> Assessment {
   claim result.verdict == axles.classify(passage, rows)
-  claim result.flags == axles.mismatches(passage, own, tolerance)
+  claim result.flags == axles.mismatches(
+    passage,
+    find_in(register, passage.plate),
+    tolerance,
+    passage.trailers.map(plate => find_in(register, plate)),
+  )
 
-  axles.assess(passage, rows, plate => if plate == passage.plate { own } else { other }, tolerance)
+  axles.assess(passage, rows, plate => find_in(register, plate), tolerance)
+}
+
+fn find_in(register: Map<Text, Registration>, plate: Str) -> Registration {
+  register.get(plate) else :not_registered
 }
 
 // Stands for an operator's vehicle register, which may answer differently each time, or not at all.
@@ -27,17 +35,27 @@ pub port Register {
   find(plate: Str) readonly within 1s -> Registration
 }
 
-// Each passage costs one lookup, of its plate just as it was given, whatever its verdict is.
+// Each plate costs one lookup, front first and just as it was given, whatever the verdict and the
+// other answers are.
 pub fn assess_with_register(passage: Passage, rows: [Row], tolerance: u32) -> Assessment {
-  claim Register.find.calls.size == 1
-  claim before Register.find(plate) { plate == passage.plate }
+  claim Register.find.calls.size == passage.trailers.size + 1
+  claim before Register.find(plate) {
+    if Register.find.calls.size == 0 {
+      plate == passage.plate
+    } else {
+      passage.trailers.get(Register.find.calls.size - 1) == plate
+    }
+  }
+
   claim result.verdict == axles.classify(passage, rows)
-  claim every Register.find(_) returned answer {
-    result.flags == axles.mismatches(
-      passage,
-      if answer is :ok(found) { found } else { :unavailable },
-      tolerance,
-    )
+  claim if passage.trailers.is_empty() {
+    every Register.find(_) returned answer {
+      result.flags == axles.mismatches(
+        passage,
+        if answer is :ok(found) { found } else { :unavailable },
+        tolerance,
+      )
+    }
   }
 
   axles.assess(passage, rows, ask_register, tolerance)
@@ -49,25 +67,47 @@ fn ask_register(plate: Str) -> Registration {
 
 // An operator who sets no tolerance allows none.
 pub fn assess_by_default(passage: Passage, rows: [Row], registration: Registration) -> Assessment {
-  claim result.flags == axles.mismatches(passage, registration, gap_tolerance_mm: 0)
+  claim result.flags == axles.mismatches(
+    passage,
+    registration,
+    gap_tolerance_mm: 0,
+    trailers: passage.trailers.map(_ => registration),
+  )
 
   axles.assess(passage, rows, _ => registration)
 }
 
 // Every passage gets a verdict and its flags, however odd its readings, the table or the
-// registration. The limit is the most gaps whose sum is sure to fit in an Int.
+// registrations. The first limit is the most gaps whose sum is sure to fit in an Int. The second
+// keeps the total of the registered axles within a Size.
 pub fn assess_anything(
   passage: Passage,
   rows: [Row],
-  registration: Registration,
+  register: Map<Text, Registration>,
   tolerance: u32,
 ) -> Assessment {
   require passage.entry.size <= 1 << 31
+  proved require passage.trailers.sum(
+    plate => axles.axles_of(register.get(plate) else :not_registered).size
+  ) <= 1 << 55
 
   claim never panics
   claim terminates
 
-  axles.assess(passage, rows, _ => registration, tolerance)
+  spec given = passage.trailers.map(plate => find_in(register, plate))
+  spec rig = axles.rig_of(find_in(register, passage.plate), given, given.size)
+  prove rig == [find_in(register, passage.plate)] + given
+  prove given.sum(registration => axles.axles_of(registration).size) <= 1 << 55
+  prove axles.axles_ahead_of(rig.size, rig) <= (1 << 55) + (1 << 48)
+  axles.assess(passage, rows, plate => find_in(register, plate), tolerance)
+}
+
+// The verdict is the same whatever plates are listed. With assess_with, that leaves a trailer's
+// plate, registration and allowance no way to change it.
+pub proof fn plates_keep_the_verdict(a: Passage, b: Passage, rows: [Row]) {
+  require a.entry == b.entry, a.exit == b.exit
+
+  claim axles.classify(a, rows) == axles.classify(b, rows)
 }
 
 // A vehicle is given a class only if both loops' readings of its counted axles give that class, and
@@ -165,121 +205,251 @@ proof fn distance_is_within_vehicle(seen: [Axle], from: Int, to: Int) {
   claim 0 <= axles.distance_mm(seen, from, to) <= seen[1..].sum(axle => axle.gap_mm)
 }
 
-// A vehicle that is just as it's registered, and lifts only what it may, is never flagged.
-pub proof fn honest_vehicles_pass(
-  passage: Passage,
-  registered: List<RegisteredAxle>,
-  tolerance: u32,
-) {
-  require is_as_registered(passage.entry, registered), is_as_registered(passage.exit, registered)
+// In the laws below, `rig` has the towing vehicle's registration, and then each trailer's.
 
-  claim axles.mismatches(passage, :found(registered), tolerance).is_empty()
+// A rig whose vehicles are just as they're registered, and which lifts and tows only what it may,
+// is never flagged, whatever its couplings measure.
+pub proof fn honest_vehicles_pass(passage: Passage, rig: [Registration], tolerance: u32) {
+  require rig.size == passage.trailers.size + 1
+  require axles.mismatches(passage, rig[0], tolerance, rig[1..]) returns _
+  require is_as_registered(passage.entry, rig), is_as_registered(passage.exit, rig)
+
+  claim axles.mismatches(passage, rig[0], tolerance, rig[1..]).is_empty()
+
+  flagged_if_due(passage, rig, tolerance)
+  prove axles.compared_count(rig) == rig.size
+  prove every flag: Flag { not axles.is_due(flag, passage, rig, tolerance) }
 }
 
-// If one loop miscounts such a vehicle, that's all that it's flagged for, whatever that loop read.
+// If one loop gives such a rig an unacceptable number of axles, that's all that it's flagged for,
+// whatever that loop read.
 pub proof fn a_miscount_is_not_held_against_honest_vehicles(
   passage: Passage,
-  registered: List<RegisteredAxle>,
+  rig: [Registration],
   tolerance: u32,
 ) {
-  require passage.entry.size != passage.exit.size
-  require is_as_registered(passage.entry, registered) or is_as_registered(passage.exit, registered)
+  require rig.size == passage.trailers.size + 1
+  require axles.mismatches(passage, rig[0], tolerance, rig[1..]) returns _
+  require not (has_room_for(passage.entry.size, rig) and has_room_for(passage.exit.size, rig))
+  require is_as_registered(passage.entry, rig) or is_as_registered(passage.exit, rig)
 
-  claim every flag in axles.mismatches(passage, :found(registered), tolerance) {
-    flag is :axle_count(_)
+  claim every flag in axles.mismatches(passage, rig[0], tolerance, rig[1..]) {
+    flag is :axle_count(_) | :axle_count_outside(_)
   }
+
+  flagged_if_due(passage, rig, tolerance)
+  prove axles.compared_count(rig) == rig.size
+  prove every flag: Flag { not axles.is_plate_flag(flag, rig) }
+  prove every flag: Flag { not axles.is_axle_flag(flag, passage, rig, tolerance) }
 }
 
-// Unless the operator sets a tolerance, no other vehicle gets through without a flag.
-pub proof fn any_difference_is_flagged(passage: Passage, registered: List<RegisteredAxle>) {
-  claim if axles.mismatches(passage, :found(registered)).is_empty() {
-    is_as_registered(passage.entry, registered) and is_as_registered(passage.exit, registered)
+// Unless the operator sets a tolerance, no other rig gets through without a flag.
+pub proof fn any_difference_is_flagged(passage: Passage, rig: [Registration]) {
+  spec flags = axles.mismatches(passage, rig[0], trailers: rig[1..])
+
+  require rig.size == passage.trailers.size + 1
+  require axles.mismatches(passage, rig[0], trailers: rig[1..]) returns _
+
+  claim if flags.is_empty() {
+    is_as_registered(passage.entry, rig) and is_as_registered(passage.exit, rig)
   }
 
-  spec flags = axles.mismatches(passage, :found(registered))
-  spec counts = Readings {
-    entry: passage.entry.size,
-    exit: passage.exit.size,
-    registered: registered.size,
-  }
-
-  // These name the flag that each difference would have raised.
   if flags.is_empty() {
-    prove not flags.has(:axle_count(counts))
-    prove every at, axle in registered {
-      spec entry = passage.entry[at]
-      spec exit = passage.exit[at]
-      spec gaps = Readings { entry: entry.gap_mm, exit: exit.gap_mm, registered: axle.gap_mm }
-      spec wheels = Readings { entry: entry.wheels, exit: exit.wheels, registered: axle.wheels }
-      not (flags.has(:gap(at, gaps)) or flags.has(:wheels(at, wheels)) or flags.has(:lifted(at)))
+    flagged_if_due(passage, rig, 0)
+
+    // These name the flag that each difference would have raised.
+    prove every vehicle, registration in rig { is_found(registration) } by {
+      prove not flags.has(against(vehicle, :not_registered))
+      prove not flags.has(against(vehicle, :registration_unavailable))
+    }
+
+    prove axles.compared_count(rig) == rig.size
+    prove has_room_for(passage.entry.size, rig) and has_room_for(passage.exit.size, rig)
+
+    prove every vehicle, registration in rig {
+      every own, axle in axles.axles_of(registration) {
+        is_like(passage.entry, axles.axles_ahead_of(vehicle, rig), own, axle)
+          and is_like(passage.exit, axles.axles_ahead_of(vehicle, rig), own, axle)
+      }
+    } by {
+      no_loop_hides_a_mismatch(passage, rig, 0, passage.entry, vehicle, own)
+      no_loop_hides_a_mismatch(passage, rig, 0, passage.exit, vehicle, own)
     }
   }
 }
 
-// Every mismatch with a loop that reported the registered number of axles is flagged, whatever the
-// other loop reported.
+pub type Fault = gap | wheels | lifted
+
+// Every mismatch between a compared vehicle and a loop with an acceptable number of axles is
+// flagged, against that vehicle, whatever the other loop reported. `own` is the axle's place on
+// the vehicle's registration.
 pub proof fn no_loop_hides_a_mismatch(
   passage: Passage,
-  registered: List<RegisteredAxle>,
+  rig: [Registration],
   tolerance: u32,
   seen: [Axle],
-  at: Size,
+  vehicle: Size,
+  own: Size,
 ) {
-  spec flags = axles.mismatches(passage, :found(registered), tolerance)
+  spec flags = axles.mismatches(passage, rig[0], tolerance, rig[1..])
+  spec axle = axles.axles_of(rig[vehicle])[own]
+  spec at = axles.axles_ahead_of(vehicle, rig) + own
 
+  require rig.size == passage.trailers.size + 1
+  require axles.mismatches(passage, rig[0], tolerance, rig[1..]) returns _
   require seen == passage.entry or seen == passage.exit
-  require seen.size == registered.size, at < seen.size
+  require axles.is_acceptable(seen.size, rig)
+  require vehicle < rig.size, every ahead in 0..=vehicle { is_found(rig[ahead]) }
+  require own < axles.axles_of(rig[vehicle]).size
 
-  claim if at > 0 and (Int(seen[at].gap_mm) - registered[at].gap_mm).abs() > tolerance {
-    any flag in flags { flag is :gap(axle, _) | :loop_gap(axle, _) and axle == at }
+  claim 0 <= at < seen.size
+  claim if own > 0 and (Int(seen[at].gap_mm) - axle.gap_mm).abs() > tolerance {
+    has_flag(flags, vehicle, :gap, at)
   }
 
-  claim if seen[at].wheels != registered[at].wheels {
-    any flag in flags {
-      flag is :wheels(axle, _) | :loop_wheels(axle, _) and axle == at
-    }
+  claim if seen[at].wheels != axle.wheels { has_flag(flags, vehicle, :wheels, at) }
+  claim if not seen[at].is_grounded and not axle.is_liftable {
+    has_flag(flags, vehicle, :lifted, at)
   }
 
-  claim if not seen[at].is_grounded and not registered[at].is_liftable {
-    any flag in flags { flag is :lifted(axle) | :loop_lifted(axle, _) and axle == at }
-  }
+  flagged_if_due(passage, rig, tolerance)
+  prove vehicle < axles.compared_count(rig)
+  axles.axles_add_up(0, vehicle, rig)
+  axles.axles_add_up(vehicle + 1, axles.compared_count(rig), rig)
+  prove axles.axles_ahead_of(vehicle + 1, rig)
+    == axles.axles_ahead_of(vehicle, rig) + axles.axles_of(rig[vehicle]).size
 
   // These name the flag that each mismatch raises, first if both loops are compared, then if one
   // is.
-  spec axle = registered[at]
-  if passage.entry.size == passage.exit.size {
+  if axles.is_acceptable(passage.entry.size, rig) and axles.is_acceptable(passage.exit.size, rig) {
     spec entry = passage.entry[at]
     spec exit = passage.exit[at]
     spec gaps = Readings { entry: entry.gap_mm, exit: exit.gap_mm, registered: axle.gap_mm }
     spec wheels = Readings { entry: entry.wheels, exit: exit.wheels, registered: axle.wheels }
-    flagged_if_due(:gap(at, gaps), passage, registered, tolerance)
-    flagged_if_due(:wheels(at, wheels), passage, registered, tolerance)
-    flagged_if_due(:lifted(at), passage, registered, tolerance)
+    axle_flagged_if_due(against(vehicle, :gap(at, gaps)), passage, rig, tolerance)
+    axle_flagged_if_due(against(vehicle, :wheels(at, wheels)), passage, rig, tolerance)
+    axle_flagged_if_due(against(vehicle, :lifted(at)), passage, rig, tolerance)
   } else {
     spec source = if seen == passage.entry { Loop.entry } else { Loop.exit }
     spec gap = LoopReading { source, seen: seen[at].gap_mm, registered: axle.gap_mm }
     spec wheels = LoopReading { source, seen: seen[at].wheels, registered: axle.wheels }
-    flagged_if_due(:loop_gap(at, gap), passage, registered, tolerance)
-    flagged_if_due(:loop_wheels(at, wheels), passage, registered, tolerance)
-    flagged_if_due(:loop_lifted(at, source), passage, registered, tolerance)
+    axle_flagged_if_due(against(vehicle, :loop_gap(at, gap)), passage, rig, tolerance)
+    axle_flagged_if_due(against(vehicle, :loop_wheels(at, wheels)), passage, rig, tolerance)
+    axle_flagged_if_due(against(vehicle, :loop_lifted(at, source)), passage, rig, tolerance)
   }
 }
 
-proof fn flagged_if_due(
-  flag: Flag,
+// If the lookup misses any of the trailers behind a vehicle, each of that vehicle's mismatches is
+// still flagged.
+pub proof fn a_missing_trailer_hides_nothing_ahead(
   passage: Passage,
-  registered: List<RegisteredAxle>,
+  rig: [Registration],
+  troubled: [Registration],
   tolerance: u32,
+  vehicle: Size,
+  fault: Fault,
+  at: Size,
 ) {
-  claim if axles.is_due(flag, passage, axles.rig_of(passage, :found(registered), []), tolerance) {
-    axles.mismatches(passage, :found(registered), tolerance).has(flag)
+  spec flags = axles.mismatches(passage, rig[0], tolerance, rig[1..])
+
+  require rig.size == passage.trailers.size + 1, troubled.size == rig.size
+  require axles.mismatches(passage, rig[0], tolerance, rig[1..]) returns _
+  require axles.mismatches(passage, troubled[0], tolerance, troubled[1..]) returns _
+  require every place, answer in troubled {
+    answer == rig[place] or (place > vehicle and not is_found(answer))
+  }
+
+  claim if has_flag(flags, vehicle, fault, at) {
+    has_flag(axles.mismatches(passage, troubled[0], tolerance, troubled[1..]), vehicle, fault, at)
+  }
+
+  if has_flag(flags, vehicle, fault, at) {
+    flagged_if_due(passage, rig, tolerance)
+    prove vehicle < axles.compared_count(rig)
+    spec compared = axles.compared_count(troubled)
+    prove vehicle < compared <= axles.compared_count(rig)
+    prove troubled[..compared] == rig[..compared]
+    prove troubled[..vehicle] == rig[..vehicle]
+    axles.axles_add_up(compared, axles.compared_count(rig), rig)
+    spec own = at - axles.axles_ahead_of(vehicle, rig)
+    prove 0 <= own < axles.axles_of(rig[vehicle]).size
+    if axles.is_acceptable(passage.entry.size, rig) {
+      no_loop_hides_a_mismatch(passage, troubled, tolerance, passage.entry, vehicle, own)
+    }
+
+    if axles.is_acceptable(passage.exit.size, rig) {
+      no_loop_hides_a_mismatch(passage, troubled, tolerance, passage.exit, vehicle, own)
+    }
   }
 }
 
-spec fn is_as_registered(seen: [Axle], registered: [RegisteredAxle]) -> Bool {
-  seen.size == registered.size and every at, axle in seen {
-    axle.wheels == registered[at].wheels
-      and (at == 0 or axle.gap_mm == registered[at].gap_mm)
-      and (axle.is_grounded or registered[at].is_liftable)
+proof fn flagged_if_due(passage: Passage, rig: [Registration], tolerance: u32) {
+  require rig.size == passage.trailers.size + 1
+  require axles.mismatches(passage, rig[0], tolerance, rig[1..]) returns _
+
+  claim if axles.mismatches(passage, rig[0], tolerance, rig[1..]) returns flags {
+    every flag: Flag {
+      flags.has(flag) == axles.is_due(flag, passage, rig, tolerance)
+    }
   }
+
+  prove axles.rig_of(rig[0], rig[1..], passage.trailers.size) == rig
+}
+
+proof fn axle_flagged_if_due(flag: Flag, passage: Passage, rig: [Registration], tolerance: u32) {
+  require rig.size == passage.trailers.size + 1
+  require axles.mismatches(passage, rig[0], tolerance, rig[1..]) returns _
+
+  claim if axles.is_axle_flag(flag, passage, rig, tolerance) {
+    axles.mismatches(passage, rig[0], tolerance, rig[1..]).has(flag)
+  }
+
+  flagged_if_due(passage, rig, tolerance)
+}
+
+spec fn against(vehicle: Size, flag: Flag) -> Flag {
+  if vehicle == 0 { flag } else { :trailer(vehicle, flag) }
+}
+
+// Whether a flag holds this fault, in the axle at this position, against this vehicle.
+spec fn has_flag(flags: [Flag], vehicle: Int, fault: Fault, at: Int) -> Bool {
+  any flag in flags {
+    axles.is_against(vehicle, flag) and match axles.without_trailer(flag) {
+      :gap(axle, _) | :loop_gap(axle, _) => fault == :gap and axle == at
+      :wheels(axle, _) | :loop_wheels(axle, _) => fault == :wheels and axle == at
+      :lifted(axle) | :loop_lifted(axle, _) => fault == :lifted and axle == at
+      else => false
+    }
+  }
+}
+
+// Whether a report is of these vehicles in turn, with no more behind them than the last may tow.
+spec fn is_as_registered(seen: [Axle], rig: [Registration]) -> Bool {
+  has_room_for(seen.size, rig)
+    and (every registration in rig { is_found(registration) })
+    and every vehicle, registration in rig {
+      every own, axle in axles.axles_of(registration) {
+        is_like(seen, axles.axles_ahead_of(vehicle, rig), own, axle)
+      }
+    }
+}
+
+spec fn has_room_for(count: Int, rig: [Registration]) -> Bool {
+  rig.last() is some(last)
+    and 0
+      <= count - rig.sum(registration => axles.axles_of(registration).size)
+      <= axles.allowance_of(last)
+}
+
+// Whether a report shows one of a vehicle's axles as it's registered. The vehicle starts at
+// `first`.
+spec fn is_like(seen: [Axle], first: Int, own: Int, axle: RegisteredAxle) -> Bool {
+  seen.get(first + own) is some(reading)
+    and reading.wheels == axle.wheels
+    and (own == 0 or reading.gap_mm == axle.gap_mm)
+    and (reading.is_grounded or axle.is_liftable)
+}
+
+spec fn is_found(registration: Registration) -> Bool {
+  registration is :found(_) | :found_with_allowance(_, _)
 }

@@ -90,25 +90,53 @@ pub fn mismatches(
   gap_tolerance_mm: u32 = 0,
   trailers: [Registration] = [],
 ) -> List<Flag> {
+  spec vehicles = rig_of(registration, trailers, passage.trailers.size)
+
   claim every flag: Flag {
-    result.has(flag)
-      == is_due(flag, passage, rig_of(passage, registration, trailers), gap_tolerance_mm)
+    result.has(flag) == is_due(flag, passage, vehicles, gap_tolerance_mm)
   }
 
   claim is_in_order(result)
+  claim if result.is_empty() {
+    is_acceptable(passage.entry.size, vehicles) and is_acceptable(passage.exit.size, vehicles)
+  }
 
   rig = Rig { towing: registration, trailers, size: passage.trailers.size + 1 }
   var flags = rig.plate_flags()
   counts = rig.counts(passage) else return flags
   is_entry_compared = counts.accepts(counts.entry)
   is_exit_compared = counts.accepts(counts.exit)
+  prove is_entry_compared == is_acceptable(passage.entry.size, vehicles)
+  prove is_exit_compared == is_acceptable(passage.exit.size, vehicles)
   if not (is_entry_compared and is_exit_compared) { flags.push(counts.flag()) }
+
+  prove every flag: Flag {
+    flags.has(flag) == (is_plate_flag(flag, vehicles) or is_count_flag(flag, passage, vehicles))
+  }
 
   // Nothing says which axle is which in a report with an unacceptable number of them, or behind a
   // vehicle whose registration wasn't found.
   var first = 0
   for number in 0..rig.size {
-    (axles, _) = rig.registration(number).details() else break
+    invariant number <= compared_count(vehicles) and first == axles_ahead_of(number, vehicles)
+    invariant every flag: Flag {
+      flags.has(flag)
+        == (is_due(flag, passage, vehicles, gap_tolerance_mm)
+          and (stage(flag) < 2 or vehicle_of(flag) < number))
+    }
+
+    invariant is_in_order(flags) and stop_short_of(first, flags)
+
+    prove rig.registration(number) == vehicles[number]
+    (axles, _) = rig.registration(number).details() else {
+      prove number == compared_count(vehicles)
+      break
+    }
+
+    prove number < compared_count(vehicles) and axles == axles_of(vehicles[number])
+    prove first + axles.size == axles_ahead_of(number + 1, vehicles)
+    proof axles_add_up(number + 1, compared_count(vehicles), vehicles)
+    prove first + axles.size <= counts.least
     vehicle = Vehicle { number, first, axles }
     if is_entry_compared and is_exit_compared {
       vehicle.compare(passage.entry, passage.exit, gap_tolerance_mm, edit flags)
@@ -128,6 +156,8 @@ pub fn mismatches(
 // also its place.
 type Rig { towing: read Registration, trailers: [Registration], size: Size }
 
+spec fn Rig.vehicles(self) -> [Registration] { rig_of(@towing, @trailers, @size - 1) }
+
 const not_given: Registration = :unavailable
 
 fn Rig.registration(self, vehicle: Size) -> read Registration {
@@ -135,8 +165,18 @@ fn Rig.registration(self, vehicle: Size) -> read Registration {
 }
 
 fn Rig.plate_flags(self) -> List<Flag> {
+  claim every flag: Flag { result.has(flag) == is_plate_flag(flag, @vehicles()) }
+  claim is_in_order(result)
+
   var flags = List<Flag>()
   for vehicle in 0..@size {
+    invariant every flag: Flag {
+      flags.has(flag) == (is_plate_flag(flag, @vehicles()) and vehicle_of(flag) < vehicle)
+    }
+
+    invariant is_in_order(flags)
+      and every flag in flags { stage(flag) == 0 and rank(flag) < vehicle }
+
     match @registration(vehicle) {
       :not_registered => flags.push(against(vehicle, :not_registered))
       :unavailable => flags.push(against(vehicle, :registration_unavailable))
@@ -149,6 +189,10 @@ fn Rig.plate_flags(self) -> List<Flag> {
 
 // Returns none if the towing vehicle's registration wasn't found, since nothing is then compared.
 fn Rig.counts(self, passage: Passage) -> Counts? {
+  proved require @size > 0
+  claim (result is none) == (compared_count(@vehicles()) == 0)
+  claim if result is some(found) { are_counts_of(found, passage, @vehicles()) }
+
   (axles, allowance) = try @towing.details()
   var counts = Counts {
     entry: passage.entry.size,
@@ -158,8 +202,16 @@ fn Rig.counts(self, passage: Passage) -> Counts? {
   }
 
   for vehicle in 1..@size {
+    invariant vehicle <= compared_count(@vehicles())
+    invariant counts.entry == passage.entry.size and counts.exit == passage.exit.size
+    invariant counts.least == axles_ahead_of(vehicle, @vehicles())
+    invariant counts.most is some(most)
+      and most == counts.least + allowance_of(@vehicles()[vehicle - 1])
+
     (trailer_axles, trailer_allowance) = @registration(vehicle).details()
       else return Counts { ..counts, most: none }
+    proof axles_add_up(vehicle + 1, @size, @vehicles())
+    prove counts.least + trailer_axles.size <= axles_ahead_of(@size, @vehicles())
     counts.least += trailer_axles.size
     counts.most = counts.least + trailer_allowance
   }
@@ -305,11 +357,11 @@ fn Readings.differ_by_more_than(self, tolerance: Int) -> Bool {
 
 // The registration of each of a passage's vehicles, front first.
 pub spec fn rig_of(
-  passage: Passage,
   towing: Registration,
   trailers: [Registration],
+  trailer_count: Int,
 ) -> [Registration] {
-  range_list(0, passage.trailers.size + 1).map(vehicle => if vehicle == 0 {
+  range_list(0, trailer_count + 1).map(vehicle => if vehicle == 0 {
     towing
   } else if 0 < vehicle <= trailers.size {
     trailers[vehicle - 1]
@@ -320,57 +372,70 @@ pub spec fn rig_of(
 
 // Whether a flag tells the truth about a passage, and about a mismatch.
 pub spec fn is_due(flag: Flag, passage: Passage, rig: [Registration], tolerance: Int) -> Bool {
-  match flag {
-    :axle_count(_) | :axle_count_outside(_) => is_miscount(flag, passage, rig)
-    :trailer(number, own) => number > 0 and is_due_against(number, own, passage, rig, tolerance)
-    else => is_due_against(0, flag, passage, rig, tolerance)
+  is_plate_flag(flag, rig)
+    or is_count_flag(flag, passage, rig)
+    or is_axle_flag(flag, passage, rig, tolerance)
+}
+
+pub spec fn is_plate_flag(flag: Flag, rig: [Registration]) -> Bool {
+  vehicle = vehicle_of(flag)
+  is_against(vehicle, flag) and vehicle < rig.size and match rig[vehicle] {
+    :not_registered => without_trailer(flag) is :not_registered
+    :unavailable => without_trailer(flag) is :registration_unavailable
+    :found(_) | :found_with_allowance(_, _) => false
   }
 }
 
-pub spec fn is_miscount(flag: Flag, passage: Passage, rig: [Registration]) -> Bool {
-  entry = passage.entry.size
-  exit = passage.exit.size
-  least = axles_ahead_of(compared_count(rig), rig)
-  is_exact = compared_count(rig) == rig.size and last_allowance(rig) == 0
-  compared_count(rig) > 0
-    and not (is_acceptable(entry, rig) and is_acceptable(exit, rig))
-    and match flag {
-      :axle_count(counts) => is_exact and shows_difference(counts, entry, exit, least, 0)
-      :axle_count_outside(counts) => not is_exact
-        and counts.entry == entry
-        and counts.exit == exit
-        and counts.least == least
-        and if compared_count(rig) == rig.size {
-          counts.most is some(most) and most == least + last_allowance(rig)
-        } else {
-          counts.most is none
-        }
-      else => false
+pub spec fn is_count_flag(flag: Flag, passage: Passage, rig: [Registration]) -> Bool {
+  if compared_count(rig) == 0 { return false }
+  if is_acceptable(passage.entry.size, rig) and is_acceptable(passage.exit.size, rig) {
+    return false
+  }
+
+  if compared_count(rig) == rig.size and allowance_of(rig[rig.size - 1]) == 0 {
+    flag is :axle_count(counts)
+      and shows_difference(
+        counts,
+        passage.entry.size,
+        passage.exit.size,
+        axles_ahead_of(rig.size, rig),
+        0,
+      )
+  } else {
+    flag is :axle_count_outside(counts) and are_counts_of(counts, passage, rig)
+  }
+}
+
+pub spec fn are_counts_of(counts: Counts, passage: Passage, rig: [Registration]) -> Bool {
+  counts.entry == passage.entry.size
+    and counts.exit == passage.exit.size
+    and counts.least == axles_ahead_of(compared_count(rig), rig)
+    and if rig.size > 0 and compared_count(rig) == rig.size {
+      counts.most is some(most) and most == counts.least + allowance_of(rig[rig.size - 1])
+    } else {
+      counts.most is none
     }
 }
 
-// Whether a flag, without its trailer's number, is due against the vehicle at this place.
-pub spec fn is_due_against(
-  vehicle: Int,
+pub spec fn is_axle_flag(
   flag: Flag,
   passage: Passage,
   rig: [Registration],
   tolerance: Int,
 ) -> Bool {
-  if not (0 <= vehicle < rig.size) { return false }
-  if flag is :not_registered { return rig[vehicle] is :not_registered }
-  if flag is :registration_unavailable { return rig[vehicle] is :unavailable }
-  if vehicle >= compared_count(rig) { return false }
+  vehicle = vehicle_of(flag)
+  if not is_against(vehicle, flag) or vehicle >= compared_count(rig) { return false }
 
+  own = without_trailer(flag)
   first = axles_ahead_of(vehicle, rig)
   registered = axles_of(rig[vehicle])
   if is_acceptable(passage.entry.size, rig) and is_acceptable(passage.exit.size, rig) {
-    is_mismatch(flag, passage.entry, passage.exit, first, registered, tolerance)
+    is_mismatch(own, passage.entry, passage.exit, first, registered, tolerance)
   } else if is_acceptable(passage.entry.size, rig) {
-    is_loop_mismatch(flag, :entry, passage.entry, first, registered, tolerance)
+    is_loop_mismatch(own, :entry, passage.entry, first, registered, tolerance)
   } else {
     is_acceptable(passage.exit.size, rig)
-      and is_loop_mismatch(flag, :exit, passage.exit, first, registered, tolerance)
+      and is_loop_mismatch(own, :exit, passage.exit, first, registered, tolerance)
   }
 }
 
@@ -387,18 +452,27 @@ pub spec fn axles_ahead_of(vehicle: Int, rig: [Registration]) -> Int {
   }
 }
 
+pub proof fn axles_add_up(ahead: Int, behind: Int, rig: [Registration]) {
+  require 0 <= ahead <= behind <= rig.size
+
+  claim 0 <= axles_ahead_of(ahead, rig) <= axles_ahead_of(behind, rig)
+}
+
 // Whether a loop may report this many axles.
 pub spec fn is_acceptable(count: Int, rig: [Registration]) -> Bool {
-  least = axles_ahead_of(compared_count(rig), rig)
-  count >= least and (compared_count(rig) < rig.size or count <= least + last_allowance(rig))
+  compared = compared_count(rig)
+  least = axles_ahead_of(compared, rig)
+  compared > 0
+    and count >= least
+    and (compared < rig.size or count <= least + allowance_of(rig[rig.size - 1]))
 }
 
 pub spec fn axles_of(registration: Registration) -> [RegisteredAxle] {
   if registration is :found(axles) | :found_with_allowance(axles, _) { axles } else { [] }
 }
 
-pub spec fn last_allowance(rig: [Registration]) -> Int {
-  if rig.last() is some(:found_with_allowance(_, allowance)) { allowance } else { 0 }
+pub spec fn allowance_of(registration: Registration) -> Int {
+  if registration is :found_with_allowance(_, allowance) { allowance } else { 0 }
 }
 
 // In these two, the vehicle's front axle is at `first` in the loops' reports.

@@ -223,15 +223,25 @@ port Register {
   find(plate: Str) readonly within 1s -> Registration
 }
 
+fn ask_register(plate: Str) -> Registration {
+  if Register.find(plate) is :ok(registration) { registration } else { :unavailable }
+}
+
 test "the lookup is asked for each plate in order, even if it's repeated, missing or on a review" {
   trailers = each(List<Text>(), ["FAKE", "SEMI", "DOWN"], ["CAR", "CAR", "", " ab-12 Ö\n", ""])
   passage = Passage { plate: each("CAR", "DOWN"), trailers, entry: rig, exit: rig[..each(4, 5)] }
   plates = [passage.plate] + trailers
   for plate in plates { Register.find.answer_next(:ok(look_up(plate))) }
-  assessment = axles.assess(passage, tariff, plate => {
-    if Register.find(plate) is :ok(registration) { registration } else { :unavailable }
-  }, gap_tolerance_mm: 50)
-
+  assessment = axles.assess(passage, tariff, ask_register, gap_tolerance_mm: 50)
   expect Register.find.calls.map(call => call.args.plate) == plates
   expect assessment == assess(passage)
+}
+
+test "a repeated plate is checked against the answer that it got each time" {
+  for plate in ["TRACTOR", "SEMI", "DOWN", "FAKE"] {
+    Register.find.answer_next(:ok(look_up(plate)))
+  }
+
+  assessment = axles.assess(passage_of(rig, "A", ["A", "A", "A"]), tariff, ask_register)
+  expect assessment.flags == [:trailer(2, :registration_unavailable), :trailer(3, :not_registered)]
 }
