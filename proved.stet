@@ -238,8 +238,6 @@ pub proof fn a_miscount_is_not_held_against_honest_vehicles(
   }
 
   flagged_if_due(passage, rig, tolerance)
-  prove axles.compared_count(rig) == rig.size
-  prove every flag: Flag { not axles.is_plate_flag(flag, rig) }
   prove every flag: Flag { not axles.is_axle_flag(flag, passage, rig, tolerance) }
 }
 
@@ -255,8 +253,6 @@ pub proof fn any_difference_is_flagged(passage: Passage, rig: [Registration]) {
   }
 
   if flags.is_empty() {
-    flagged_if_due(passage, rig, 0)
-
     // These name the flag that each difference would have raised.
     prove every vehicle, registration in rig { is_found(registration) } by {
       prove not flags.has(against(vehicle, :not_registered))
@@ -312,9 +308,6 @@ pub proof fn no_loop_hides_a_mismatch(
     has_flag(flags, vehicle, :lifted, at)
   }
 
-  flagged_if_due(passage, rig, tolerance)
-  prove vehicle < axles.compared_count(rig)
-  axles.axles_add_up(0, vehicle, rig)
   axles.axles_add_up(vehicle + 1, axles.compared_count(rig), rig)
   prove axles.axles_ahead_of(vehicle + 1, rig)
     == axles.axles_ahead_of(vehicle, rig) + axles.axles_of(rig[vehicle]).size
@@ -365,7 +358,6 @@ pub proof fn a_missing_trailer_hides_nothing_ahead(
 
   if has_flag(flags, vehicle, fault, at) {
     flagged_if_due(passage, rig, tolerance)
-    prove vehicle < axles.compared_count(rig)
     spec compared = axles.compared_count(troubled)
     prove vehicle < compared <= axles.compared_count(rig)
     prove troubled[..compared] == rig[..compared]
@@ -403,8 +395,6 @@ proof fn axle_flagged_if_due(flag: Flag, passage: Passage, rig: [Registration], 
   claim if axles.is_axle_flag(flag, passage, rig, tolerance) {
     axles.mismatches(passage, rig[0], tolerance, rig[1..]).has(flag)
   }
-
-  flagged_if_due(passage, rig, tolerance)
 }
 
 spec fn against(vehicle: Size, flag: Flag) -> Flag {

@@ -128,15 +128,10 @@ pub fn mismatches(
     invariant is_in_order(flags) and stop_short_of(first, flags)
 
     prove rig.registration(number) == vehicles[number]
-    (axles, _) = rig.registration(number).details() else {
-      prove number == compared_count(vehicles)
-      break
-    }
+    (axles, _) = rig.registration(number).details() else break
 
     prove number < compared_count(vehicles) and axles == axles_of(vehicles[number])
-    prove first + axles.size == axles_ahead_of(number + 1, vehicles)
     proof axles_add_up(number + 1, compared_count(vehicles), vehicles)
-    prove first + axles.size <= counts.least
     vehicle = Vehicle { number, first, axles }
     if is_entry_compared and is_exit_compared {
       vehicle.compare(passage.entry, passage.exit, gap_tolerance_mm, edit flags)
@@ -174,9 +169,6 @@ fn Rig.plate_flags(self) -> List<Flag> {
       flags.has(flag) == (is_plate_flag(flag, @vehicles()) and vehicle_of(flag) < vehicle)
     }
 
-    invariant is_in_order(flags)
-      and every flag in flags { stage(flag) == 0 and rank(flag) < vehicle }
-
     match @registration(vehicle) {
       :not_registered => flags.push(against(vehicle, :not_registered))
       :unavailable => flags.push(against(vehicle, :registration_unavailable))
@@ -203,7 +195,6 @@ fn Rig.counts(self, passage: Passage) -> Counts? {
 
   for vehicle in 1..@size {
     invariant vehicle <= compared_count(@vehicles())
-    invariant counts.entry == passage.entry.size and counts.exit == passage.exit.size
     invariant counts.least == axles_ahead_of(vehicle, @vehicles())
     invariant counts.most is some(most)
       and most == counts.least + allowance_of(@vehicles()[vehicle - 1])
@@ -211,7 +202,6 @@ fn Rig.counts(self, passage: Passage) -> Counts? {
     (trailer_axles, trailer_allowance) = @registration(vehicle).details()
       else return Counts { ..counts, most: none }
     proof axles_add_up(vehicle + 1, @size, @vehicles())
-    prove counts.least + trailer_axles.size <= axles_ahead_of(@size, @vehicles())
     counts.least += trailer_axles.size
     counts.most = counts.least + trailer_allowance
   }
