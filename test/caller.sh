@@ -23,15 +23,18 @@ for nth in $(seq "$(grep -c '^```stet$' "$package/README.md")"); do
   stet build --dev -o "tmp/example$nth" >/dev/null
 done
 
-# The first prints what the README says.
-readme_block text 1 >tmp/expected
-tmp/example1 | diff tmp/expected -
+# The first two print what the README says.
+for nth in 1 2; do
+  readme_block text "$nth" >tmp/expected
+  "tmp/example$nth" | diff tmp/expected -
+done
 
-# The second asks a real service. Whatever that answers, or if it's down, the class is the same.
+# The third asks a real service. Whatever that answers, or if it's down, the class is the same.
 mkdir -p tmp/register/plates
 echo '{"axles": [{"gap_mm": 0, "wheels": 2}]}' >"tmp/register/plates/OK 1"
 echo '{"axles": [{"gap_mm": 0, "wheels": 4}]}' >tmp/register/plates/TWIN
 echo '{"axles": [' >tmp/register/plates/CUT
+echo '{"axles": [], "allowance": 1}' >tmp/register/plates/HITCH
 
 timeout 60 python3 -u -m http.server -b 127.0.0.1 -d tmp/register 0 >tmp/served 2>&1 &
 register=$!
@@ -41,7 +44,7 @@ for _ in $(seq 100); do
   sleep 0.2
 done
 export REGISTER_URL
-test "$(tmp/example2 "OK 1" TWIN NEW CUT)" = "OK 1: any
+test "$(tmp/example3 "OK 1" TWIN NEW CUT)" = "OK 1: any
 TWIN: any
 flag: wheels on axle 1: 2 at the entry, 2 at the exit, 4 registered
 NEW: any
@@ -49,17 +52,24 @@ flag: the plate isn't registered
 CUT: any
 flag: the registration couldn't be looked up"
 
+# Each of a passage's plates gets its own answer, with its allowance.
+test "$(tmp/example3 "OK 1,TWIN,NEW,CUT" "OK 1,HITCH")" = "OK 1: any
+flag: trailer 2: the plate isn't registered
+flag: trailer 3: the registration couldn't be looked up
+flag: trailer 1: wheels on axle 2: 2 at the entry, 2 at the exit, 4 registered
+OK 1: any"
+
 kill $register
 wait $register || true
 trap 'rm -rf "$work"' EXIT
-test "$(tmp/example2 "OK 1")" = "OK 1: any
+test "$(tmp/example3 "OK 1")" = "OK 1: any
 flag: the registration couldn't be looked up"
 
-# The third reads a table. It refuses a misspelled key, which would otherwise lose its bound.
+# The fourth reads a table. It refuses a misspelled key, which would otherwise lose its bound.
 readme_block json 1 >table.json
-test "$(tmp/example3)" = "five axles: truck"
+test "$(tmp/example4)" = "five axles: truck"
 readme_block json 1 | sed s/axles/axels/ >table.json
-if tmp/example3 >tmp/printed 2>tmp/refusal; then exit 1; fi
+if tmp/example4 >tmp/printed 2>tmp/refusal; then exit 1; fi
 test ! -s tmp/printed
 grep -q axels tmp/refusal
 
@@ -188,3 +198,25 @@ stet build --dev -o tmp/long >/dev/null
 test "$(tmp/long)" = "train 500001 4294967295000000 500000
 4294967295000000 4294967294999999
 500001"
+
+# Nor is one set on the number of trailers.
+cat >src/main.stet <<'END'
+import toll/axles { Axle, Passage, RegisteredAxle, Registration, Row }
+
+fn look_up(plate: Str) -> Registration {
+  if plate == "FAKE" { :not_registered } else { :found([RegisteredAxle { gap_mm: 0, wheels: 4 }]) }
+}
+
+fn main() {
+  count = 1_000_000
+  seen = List.filled(count + 1, Axle { gap_mm: 5000, wheels: 2, is_grounded: true })
+  trailers = List.filled_by(count, at => if at == count - 1 { "FAKE" } else { "T{at}" })
+  passage = Passage { plate: "", trailers, entry: seen, exit: seen }
+  flags = axles.assess(passage, [Row { class: "train" }], look_up).flags
+  Console.print("{flags.size}\n{flags[0]}\n{flags[flags.size - 1]}")
+}
+END
+stet build --dev -o tmp/train >/dev/null
+test "$(tmp/train)" = "1000001
+trailer 1000000: the plate isn't registered
+trailer 999999: wheels on axle 1000000: 2 at the entry, 2 at the exit, 4 registered"
