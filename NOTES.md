@@ -1,11 +1,11 @@
 # Notes
 
 ## Open questions about the spec
-- May a trailer with no plate, such as a dolly, run ahead of one that has a plate? Only the last vehicle's allowance counts, and the registered axles are joined with none between them. So such a rig is usually flagged, even if the vehicle ahead of the dolly has an allowance. For now, rule 8 takes "no more than I may" to mean axles behind the last plate.
+- In metres, may a gap be rounded away from the nearest, so that the gaps add up? The ticket for metres has every length rounded to the nearest, but SPEC.md and rule 2 have the gaps add up to the wheelbase, and some layouts can't have both: gaps of 1005 and 1005 mm would be 1.01 and 1.01 m, with a wheelbase of 2.01 m. For now rule 2 wins, on just those layouts, and that one shows `gaps [1.01, 1.00] m`. Rule 10 still holds.
 
 ## Rules that must always hold
 1. I'm charged for an axle only if it was on the road at both the entry and the exit, and for every axle that was.
-2. In every layout that's reported, the gaps add up to the wheelbase, which is the distance from my first counted axle to my last.
+2. In every layout that's reported, the gaps add up to the wheelbase, which is the distance from my first counted axle to my last. In metres, the numbers that I'm shown add up too.
 3. If the entry and the exit reported different numbers of axles, lifted or not, my passage goes to review and gets no class.
 4. My class comes from the operator's table, by my counted axles and their gaps alone.
 5. Nothing that my registration says, and no trouble in finding it, changes my class. No trailer's plate, registration or allowance changes my verdict. That's so long as the lookup returns: one that panics or hangs takes `assess` with it, and I get no verdict.
@@ -13,8 +13,10 @@
 7. I'm given a class only if both loops' readings of my counted axles give that class, and then I always am. Swapping the two reports never changes my class.
 8. If my vehicle and trailers are each as registered, I tow no more than I may, and both loops read me truly, I'm never flagged, however long my couplings are.
 9. Trouble in finding a trailer's registration never hides a gap, wheel or lifting mismatch on a vehicle ahead of it.
+10. No length that I'm shown in metres is off from the measured one by as much as 1 in its last place. With 3 places, it's exact.
+11. In metres, I'm shown just my counted axles, in order, each with its wheels.
 
-The compared vehicles are the towing vehicle and its trailers, up to the first whose registration wasn't found, and N is the total of their registered axles. If every registration was found, an acceptable number is from N to N plus the last vehicle's allowance. Otherwise it's at least N. If the towing vehicle's wasn't found, nothing is compared.
+The compared vehicles are the towing vehicle and its trailers, up to the first whose registration wasn't found, and N is the total of their registered axles. If every registration was found, an acceptable number is from N to N plus the last vehicle's allowance. Otherwise it's at least N. If the towing vehicle's wasn't found, nothing is compared. An allowance covers only the axles behind the last plate, so a dolly with no plate, ahead of a trailer that has one, is more than rule 8 lets me tow.
 
 ## Other rules
 - The gap before each vehicle's front axle is never compared, since it has no axle of the same vehicle before it. A trailer's is still part of the layout.
@@ -29,3 +31,5 @@ The compared vehicles are the towing vehicle and its trailers, up to the first w
 - A registration with no axles is still a vehicle, so if it's the last, its allowance is the one that counts.
 - A flag holds an axle's index in the passage's lists, from 0. Its text numbers the axles from 1.
 - One axle's flags come in this order: its gap, its wheels, its lifting.
+- A layout in metres has 1, 2 or 3 decimal places, and 2 by default. Any other number is refused. A length shows all of its places, after a point and at least one digit, and thousands aren't separated.
+- In metres, lengths are rounded to the nearest, and a half goes up. If the gaps then wouldn't add up to the wheelbase, as few of them as it takes are rounded the other way, those closest to a half first. Of two that are as close, the front one goes up.
