@@ -17,6 +17,7 @@ fn look_up(plate: Str) -> Registration {
     "SEMI" =>
       :found([RegisteredAxle { ..axle(0, 2), is_liftable: true }, axle(1310, 2), axle(1310, 2)])
     "DRAWBAR" => :found_with_allowance([axle(0, 4), axle(4800, 4)], 1)
+    "our dolly" => :found([axle(0, 4)])
     "DOWN" => :unavailable
     else => :not_registered
   }
@@ -155,6 +156,13 @@ test "only the last vehicle's allowance counts" {
   seen = report([2, 2, 2, 2, 2, 2], [2700, 3500, 1310, 1310, 3000])
   expect flags(passage_of(seen, "CAR", ["SEMI"]))
     == ["number of axles: 6 at the entry, 6 at the exit, 5 registered"]
+}
+
+test "a dolly with no plate is flagged ahead of a trailer, unless it's listed as one" {
+  seen = report([2, 2, 4, 2, 2, 2], [2700, 3000, 5600, 1310, 1310])
+  expect flags(passage_of(seen, "CAR", ["SEMI"]))
+    == ["number of axles: 6 at the entry, 6 at the exit, 5 registered"]
+  expect flags(passage_of(seen, "CAR", ["our dolly", "SEMI"])) == []
 }
 
 test "every missing plate is flagged, and only the vehicles ahead of the first are compared" {
