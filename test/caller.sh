@@ -23,13 +23,13 @@ for nth in $(seq "$(grep -c '^```stet$' "$package/README.md")"); do
   stet build --dev -o "tmp/example$nth" >/dev/null
 done
 
-# The first two print what the README says.
-for nth in 1 2; do
+# The first three print what the README says.
+for nth in 1 2 3; do
   readme_block text "$nth" >tmp/expected
   "tmp/example$nth" | diff tmp/expected -
 done
 
-# The third asks a real service. Whatever that answers, or if it's down, the class is the same.
+# The fourth asks a real service. Whatever that answers, or if it's down, the class is the same.
 mkdir -p tmp/register/plates
 echo '{"axles": [{"gap_mm": 0, "wheels": 2}]}' >"tmp/register/plates/OK 1"
 echo '{"axles": [{"gap_mm": 0, "wheels": 4}]}' >tmp/register/plates/TWIN
@@ -44,7 +44,7 @@ for _ in $(seq 100); do
   sleep 0.2
 done
 export REGISTER_URL
-test "$(tmp/example3 "OK 1" TWIN NEW CUT)" = "OK 1: any
+test "$(tmp/example4 "OK 1" TWIN NEW CUT)" = "OK 1: any
 TWIN: any
 flag: wheels on axle 1: 2 at the entry, 2 at the exit, 4 registered
 NEW: any
@@ -53,7 +53,7 @@ CUT: any
 flag: the registration couldn't be looked up"
 
 # Each of a passage's plates gets its own answer, with its allowance.
-test "$(tmp/example3 "OK 1,TWIN,NEW,CUT" "OK 1,HITCH")" = "OK 1: any
+test "$(tmp/example4 "OK 1,TWIN,NEW,CUT" "OK 1,HITCH")" = "OK 1: any
 flag: trailer 2: the plate isn't registered
 flag: trailer 3: the registration couldn't be looked up
 flag: trailer 1: wheels on axle 2: 2 at the entry, 2 at the exit, 4 registered
@@ -62,14 +62,14 @@ OK 1: any"
 kill $register
 wait $register || true
 trap 'rm -rf "$work"' EXIT
-test "$(tmp/example3 "OK 1")" = "OK 1: any
+test "$(tmp/example4 "OK 1")" = "OK 1: any
 flag: the registration couldn't be looked up"
 
-# The fourth reads a table. It refuses a misspelled key, which would otherwise lose its bound.
+# The fifth reads a table. It refuses a misspelled key, which would otherwise lose its bound.
 readme_block json 1 >table.json
-test "$(tmp/example4)" = "five axles: truck"
+test "$(tmp/example5)" = "five axles: truck"
 readme_block json 1 | sed s/axles/axels/ >table.json
-if tmp/example4 >tmp/printed 2>tmp/refusal; then exit 1; fi
+if tmp/example5 >tmp/printed 2>tmp/refusal; then exit 1; fi
 test ! -s tmp/printed
 grep -q axels tmp/refusal
 
@@ -169,6 +169,35 @@ if tmp/bounds 5 2 >tmp/printed 2>tmp/panic; then exit 1; fi
 test "$(cat tmp/printed)" = "valid: false"
 grep -q '^stopped: Where' tmp/panic
 
+# So can a number of places. If it isn't, any but 1, 2 or 3 panics, and nothing is shown.
+cat >src/main.stet <<'END'
+import toll/axles { Axle, Passage, Places }
+
+fn main() {
+  [places] = Env.args().filter_map(arg => arg.to_int()) else return
+  Console.print("valid: {Places.of(places) is not none}")
+  seen = [Axle { gap_mm: 0, wheels: 2, is_grounded: true }]
+  :review(:no_row_fits(layout)) = axles.classify(Passage { plate: "", entry: seen, exit: seen }, [])
+    else return
+  Console.print(layout.in_metres(places))
+}
+END
+stet build --dev -o tmp/places >/dev/null
+test "$(tmp/places 1)" = "valid: true
+wheels [2], gaps [] m, wheelbase 0.0 m"
+for places in 0 4; do
+  if tmp/places $places >tmp/printed 2>tmp/panic; then exit 1; fi
+  test "$(cat tmp/printed)" = "valid: false"
+  grep -q '^stopped: Where' tmp/panic
+done
+
+# A wrong number of places that's written in the code doesn't compile.
+for places in 0 4; do
+  readme_block stet 3 | sed "s/places: 3/places: $places/" >src/main.stet
+  if stet build --dev -o tmp/misuse >tmp/refusal 2>&1; then exit 1; fi
+  grep -q Places tmp/refusal
+done
+
 # No limit is set on a vehicle's length, so try a million axles with the widest gaps.
 cat >src/main.stet <<'END'
 import toll/axles { Axle, Passage, RegisteredAxle, Row }
@@ -181,6 +210,10 @@ fn main() {
   assessment = axles.assess(passage, [Row { class: "train" }], _ => :found(registered))
   :classified(class, layout) = assessment.verdict else return
   Console.print("{class} {layout.axle_count()} {layout.wheelbase_mm} {assessment.flags.size}")
+
+  // Each gap is 8589934.59 m, so to add up with 1 place, a tenth of them have to go down.
+  shown = layout.in_metres(places: 1)
+  Console.print("{shown.count("8589934.6")} {shown.count("8589934.5")} {shown.last_bytes(27)}")
 
   // The exit reads one gap a millimetre short.
   var misread = copy seen
@@ -196,6 +229,7 @@ fn main() {
 END
 stet build --dev -o tmp/long >/dev/null
 test "$(tmp/long)" = "train 500001 4294967295000000 500000
+450000 50000 wheelbase 4294967295000.0 m
 4294967295000000 4294967294999999
 500001"
 
