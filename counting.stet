@@ -14,6 +14,7 @@ pub type Layout {
 }
   claim @wheels.size == @gaps_mm.size + 1
   claim @gaps_mm.sum() == @wheelbase_mm
+  claim every gap in @gaps_mm { gap >= 0 }
 
 pub fn Layout.axle_count(self) -> Int {
   claim result == @wheels.size

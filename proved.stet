@@ -3,7 +3,7 @@
 must be proved
 
 import ./axles {
-  Assessment, Axle, Bounds, Flag, Interval, Layout, Loop, LoopReading, Passage, Readings,
+  Assessment, Axle, Bounds, Flag, Interval, Layout, Loop, LoopReading, Passage, Places, Readings,
   RegisteredAxle, Registration, Row, Verdict,
 }
 
@@ -203,6 +203,56 @@ proof fn distance_is_within_vehicle(seen: [Axle], from: Int, to: Int) {
   require not seen.is_empty()
 
   claim 0 <= axles.distance_mm(seen, from, to) <= seen[1..].sum(axle => axle.gap_mm)
+}
+
+// In metres, a driver is shown just their counted axles, in order, each with its wheels. The gaps
+// add up to the wheelbase, and no length is off by as much as 1 in its last place. `classify`
+// claims `is_layout_of` for every layout that it reports.
+pub proof fn metres_mislead_nobody(layout: Layout, seen: [Axle], positions: [Int], places: Places) {
+  spec wheelbase_mm = axles.distance_mm(seen, positions[0], positions[positions.size - 1])
+
+  require axles.is_layout_of(layout, seen, positions)
+  require layout.in_metres(places) returns _
+
+  claim any gaps: List<Int> {
+    layout.in_metres(places)
+        == axles.metres_text(positions.map(at => seen[at].wheels), gaps, places)
+      and gaps.size == positions.size - 1
+      and is_close(gaps.sum(), wheelbase_mm, places)
+      and every i, gap in gaps {
+        is_close(gap, axles.distance_mm(seen, positions[i], positions[i + 1]), places)
+      }
+  }
+
+  prove positions.map(at => seen[at].wheels) == layout.wheels
+  prove every gaps: List<Int> {
+    if axles.is_rounding_of(gaps, layout, places) {
+      is_close(gaps.sum(), wheelbase_mm, places) and every i, gap in gaps {
+        is_close(gap, axles.distance_mm(seen, positions[i], positions[i + 1]), places)
+      }
+    }
+  } by {
+    cases places
+  }
+}
+
+// `shown` is the number without its point.
+spec fn is_close(shown: Int, measured_mm: Int, places: Places) -> Bool {
+  match places {
+    1 => (shown * 100 - measured_mm).abs() < 100
+    2 => (shown * 10 - measured_mm).abs() < 10
+    3 => shown == measured_mm
+  }
+}
+
+// Every layout can be shown in metres, with each number of places.
+pub fn show_anything(layout: Layout, places: Places) -> Text {
+  require layout.wheels.size <= 1 << 31
+
+  claim never panics
+  claim terminates
+
+  layout.in_metres(places)
 }
 
 // In the laws below, `rig` has the towing vehicle's registration, and then each trailer's.
