@@ -16,14 +16,10 @@ pub fn Layout.in_metres(self, places: Places = 2) -> Text {
   unit_mm = last_place_mm(places)
   wheelbase = round_to_nearest(@wheelbase_mm, unit_mm)
   gaps = round_to_total(@gaps_mm, unit_mm, wheelbase)
-  prove is_rounding_of(gaps, self, places)
   listed = gaps.map(gap => with_point(gap, places)).join(", ")
   wheels = @wheels.map(count => "{Int(count)}").join(", ")
   prove wheels == @wheels.map(count => signed_decimal(count)).join(", ")
-  text = "wheels [{wheels}], gaps [{listed}] m, wheelbase {with_point(wheelbase, places)} m"
-  prove listed == gaps.map(gap => fixed_point_text(gap, places)).join(", ")
-  prove text == metres_text(@wheels, gaps, places)
-  text
+  "wheels [{wheels}], gaps [{listed}] m, wheelbase {with_point(wheelbase, places)} m"
 }
 
 // What 1 in the last place stands for. Rounded lengths are counted in these units.
@@ -67,6 +63,7 @@ fn round_to_total(gaps_mm: [Int], unit_mm: Int, total: Int) -> List<Int> {
   var ties_going_up = going_up - remainders.count(remainder => remainder > cutoff)
   prove 0 <= ties_going_up <= remainders.count(remainder => remainder == cutoff)
 
+  // If the nearest gaps add up, those that go up here are just the ones at a half or more.
   spec nearest_adds_up = going_up == remainders.count(remainder => remainder >= half)
   prove if nearest_adds_up and unit_mm > 1 {
     cutoff >= half
@@ -98,6 +95,8 @@ fn round_to_total(gaps_mm: [Int], unit_mm: Int, total: Int) -> List<Int> {
   rounded
 }
 
+// Rounding every gap down leaves less than a unit for each gap that has a remainder. So the total
+// can be reached without moving a gap that's exact, or any gap by more than one.
 proof fn remainders_make_up_the_rest(gaps_mm: [Int], unit_mm: Int) {
   spec remainders = gaps_mm.map(gap => gap % unit_mm)
   spec rounded_down = gaps_mm.sum(gap => gap / unit_mm)

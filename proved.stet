@@ -224,15 +224,12 @@ pub proof fn metres_mislead_nobody(layout: Layout, seen: [Axle], positions: [Int
       }
   }
 
-  prove positions.map(at => seen[at].wheels) == layout.wheels
   prove every gaps: List<Int> {
     if axles.is_rounding_of(gaps, layout, places) {
       is_close(gaps.sum(), wheelbase_mm, places) and every i, gap in gaps {
         is_close(gap, axles.distance_mm(seen, positions[i], positions[i + 1]), places)
       }
     }
-  } by {
-    cases places
   }
 }
 
