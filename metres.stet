@@ -50,12 +50,12 @@ fn round_to_total(gaps_mm: [Int], unit_mm: Int, total: Int) -> List<Int> {
   proof remainders_make_up_the_rest(gaps_mm, unit_mm)
   prove 0 <= going_up <= remainders.count(remainder => remainder >= 1) by { cases unit_mm }
 
-  // Every remainder above the cutoff goes up, and so do the first few that equal it.
+  // Every remainder above the cutoff goes up, and so do the first few that equal it. A remainder of
+  // 0 never has to.
   var cutoff = unit_mm - 1
-  while remainders.count(remainder => remainder >= cutoff) < going_up {
+  while cutoff > 1 and remainders.count(remainder => remainder >= cutoff) < going_up {
     invariant min(1, unit_mm - 1) <= cutoff < unit_mm
     invariant cutoff == unit_mm - 1 or remainders.count(remainder => remainder > cutoff) < going_up
-    decreases cutoff
 
     cutoff -= 1
   }
