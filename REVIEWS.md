@@ -20,3 +20,28 @@ README.md or NOTES.md names each of these, so none counts as a bug, but each cou
 5. **Impossible readings get a class unless the table refuses them.** Two axles with no wheels, 0 mm apart, fit a row with no lower bounds. README.md's first table has none on wheels or gaps, and callers will copy it.
 
 A dolly with no plate is flagged, as README.md says. The ticket settled that.
+
+## 2027-01-07, a second review, at 7410194
+**No bug found.**
+
+### What was tried
+All of it from a caller's project, and where the review above didn't look.
+- 1.1 million layouts in metres, against a search through every way to round their gaps. They had every three remainders with 1 place, and every five with 2. Which gaps go the other way always matched NOTES.md.
+- 500,000 passages, each given lifted axles at the front, at the back and inside a gap, and a table with its rows repeated. No verdict changed.
+- 2,000 calls at once, with a lookup that waits, and one call past its deadline. Each got its own answer, and the late one kept its class.
+- Large tables. A million rows take about 50 ms a passage, and a million ordinary passages take 0.35 s.
+- README.md's remote register, when it stalls, drips its reply, redirects, refuses, or gives an allowance of -1 or 2^56, and with plates that have `/`, `%` or a line break. The class never changed, and no plate got another's registration.
+- JSON tables that are cut short or doubled, or have bounds past the range of a reading. Each was refused or read rightly. Swapped ends were stopped inside a list, and when edited in place. A layout can't be edited.
+- Shipping: `stet release` and `stet prove deps` in a caller, `stet publish`, and a Python wheel that wraps `in_metres`. All passed.
+
+### For the owner to decide
+None of these breaks SPEC.md, README.md or NOTES.md, but each could hurt a user. The most serious is first, and the five above still stand.
+1. **A driver's statement can show a faulty loop's reading, with no warning.** The entry reads a car as wheels [2, 4] and a gap of 5400, and the exit as [2, 2] and 2700. If the table goes by the number of axles, both give "car", and the only layout is the entry's: `wheels [2, 4], gaps [5.40] m, wheelbase 5.40 m`. If the registration wasn't found, nothing says that the loops differed.
+2. **A failed lookup for a trailer can blame an honest tractor.** Take README.md's semi, and let the exit miss its front axle. That's flagged for the number of axles alone. But if the trailer's lookup is `:unavailable`, that flag goes, and the tractor gets three others, such as `gap before axle 2, in mm: 3700 at the entry, 5600 at the exit, 3700 registered`. It goes to review either way. This is case 4 above, with no allowance needed.
+3. **A failed lookup hides the mismatches of every trailer behind it.** A second trailer with 8 wheels on an axle that's registered with 2 is flagged, unless the first is `:unavailable`. Then the only flag is for that lookup, which an operator may well ignore.
+4. **README.md's remote register turns a mistake in setting it up into flags on honest drivers.** With a wrong path in REGISTER_URL, a registered plate gets `the plate isn't registered`, since any 404 means that. And a reply that spells a key `alowance` is taken to have no allowance, though the table's example refuses such a key. Callers will copy both.
+
+### Awkward for callers
+- An `Assessment` or a `Flag` can't be written as JSON, and `json.encode(layout.wheels)` gives `"AgIE"` for [2, 2, 4]. So an operator who keeps results for a dispute has to convert them by hand.
+- A caller with `must not panic` can't release a call of `assess` or `in_metres`, even on three axles, though README.md says that it's proved not to panic at that size.
+- `stet publish` warns that importers have to prove again any claim that they rely on, since six functions in proved.stet aren't proved for every importer.
