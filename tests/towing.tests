@@ -236,7 +236,8 @@ fn ask_register(plate: Str) -> Registration {
 }
 
 test "the lookup is asked for each plate in order, even if it's repeated, missing or on a review" {
-  trailers = each(List<Text>(), ["FAKE", "SEMI", "DOWN"], ["CAR", "CAR", "", " ab-12 Ö\n", ""])
+  trailers =
+    each(List<Text>(), ["CAR"], ["FAKE", "SEMI", "DOWN"], ["CAR", "CAR", "", " ab-12 Ö\n", ""])
   passage = Passage { plate: each("CAR", "DOWN"), trailers, entry: rig, exit: rig[..each(4, 5)] }
   plates = [passage.plate] + trailers
   for plate in plates { Register.find.answer_next(:ok(look_up(plate))) }
@@ -252,4 +253,40 @@ test "a repeated plate is checked against the answer that it got each time" {
 
   assessment = axles.assess(passage_of(rig, "A", ["A", "A", "A"]), tariff, ask_register)
   expect assessment.flags == [:trailer(2, :registration_unavailable), :trailer(3, :not_registered)]
+}
+
+test "a caravan that shows its car's plate isn't flagged, whatever registration it's given" {
+  passage = passage_of(report([2, 2, 2], [2700, 3500]), "CAR", ["CAR"])
+  expect flags(passage) == []
+  expect axles.mismatches(passage, look_up("CAR")) == []
+
+  given = look_up(each("CAR", "SEMI", "FAKE", "DOWN"))
+  expect axles.mismatches(passage, look_up("CAR"), trailers: [given]) == []
+}
+
+test "a plate that's spelled differently isn't the towing vehicle's" {
+  passage = passage_of(report([2, 2, 2], [2700, 3500]), "CAR", [each("car", "CAR ", "CA", "")])
+  expect flags(passage) == ["trailer 1: the plate isn't registered"]
+}
+
+test "trouble with the towing vehicle's plate is flagged once, though a trailer shows it too" {
+  (plate, flag) =
+    each(("DOWN", "the registration couldn't be looked up"), ("FAKE", "the plate isn't registered"))
+
+  expect flags(passage_of(report([2, 2, 2], [2700, 3500]), plate, [plate])) == [flag]
+}
+
+test "a trailer with the towing vehicle's plate adds no registered axles, and no allowance" {
+  expect flags(passage_of(report([2, 4, 2, 4], [3700, 5000, 3700]), "TRACTOR", ["TRACTOR"]))
+    == ["number of axles: 4 at the entry, 4 at the exit, 2 registered"]
+
+  seen = report([2, 2, 2, 2, 2, 2], [2700, 3500, 1310, 1310, 3000])
+  expect flags(passage_of(seen, "CAR", ["SEMI", "CAR"]))
+    == ["number of axles: 6 at the entry, 6 at the exit, 5 registered"]
+}
+
+test "a trailer keeps its number behind one with the towing vehicle's plate" {
+  seen = report([2, 4, 2, 4, 2], [3700, 5600, 1310, 1310])
+  expect flags(passage_of(seen, "TRACTOR", ["TRACTOR", "SEMI", "TRACTOR"]))
+    == ["trailer 2: wheels on axle 4: 4 at the entry, 4 at the exit, 2 registered"]
 }
