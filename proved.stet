@@ -422,6 +422,41 @@ pub proof fn a_missing_trailer_hides_nothing_ahead(
   }
 }
 
+// Showing the towing vehicle's plate on a trailer gets the same flags as leaving it out, apart from
+// the trailers' numbers, whatever registration is given for it.
+pub proof fn the_towing_plate_is_as_good_as_none(
+  shown: Passage,
+  left_out: Passage,
+  rig: [Registration],
+  tolerance: u32,
+  trailer: Size,
+) {
+  spec fewer = rig.without(trailer)
+
+  require rig.size == shown.trailers.size + 1, 0 < trailer < rig.size
+  require shown.trailers[trailer - 1] == shown.plate
+  require left_out.trailers == shown.trailers.without(trailer - 1), left_out.plate == shown.plate
+  require left_out.entry == shown.entry, left_out.exit == shown.exit
+  require axles.mismatches(shown, rig[0], tolerance, rig[1..]) returns _
+  require axles.mismatches(left_out, fewer[0], tolerance, fewer[1..]) returns _
+
+  claim every flag: Flag {
+    axles.mismatches(shown, rig[0], tolerance, rig[1..]).has(flag)
+      == (renumbered(flag, trailer) is some(same)
+        and axles.mismatches(left_out, fewer[0], tolerance, fewer[1..]).has(same))
+  }
+}
+
+// How a flag reads once a trailer is left off the list. It's none if the flag names that trailer.
+spec fn renumbered(flag: Flag, gone: Size) -> Flag? {
+  :trailer(number, own) = flag else return flag
+  if number == gone { none } else { :trailer(moved_up(number, gone), own) }
+}
+
+spec fn moved_up(number: Size, gone: Size) -> Size {
+  if number > gone { number - 1 } else { number }
+}
+
 proof fn flagged_if_due(passage: Passage, rig: [Registration], tolerance: u32) {
   require rig.size == passage.trailers.size + 1
   require axles.mismatches(passage, rig[0], tolerance, rig[1..]) returns _

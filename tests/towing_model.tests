@@ -1,5 +1,5 @@
 // Compares the flags with a plain reading of the rules for trailers, on small and generated rigs.
-import axles { Axle, Passage, RegisteredAxle, Registration, Row }
+import axles { Axle, Flag, Passage, RegisteredAxle, Registration, Row }
 
 const tolerance_mm = 50
 
@@ -120,4 +120,42 @@ test "any readings and registrations get the model's flags" (
   trailers = List.filled_by(passage.trailers.size, at => given.get(at) else :unavailable)
   expect axles.mismatches(passage, towing, tolerance_mm, given).map(flag => "{flag}")
     == model_flags(passage.entry, passage.exit, [towing] + trailers)
+}
+
+// With so few plates, most rigs repeat one. Each listing gets its own answer from the register.
+type Plate = towing | red | blue
+type Answer = Int where 0 <= it < 6
+type AxleCount = Int where 0 <= it <= 7
+data Listing { plate: Plate, answer: Answer }
+type Listings = List<Listing> where it.size <= 6
+data Rig { towing: Answer, trailers: Listings, entry_size: AxleCount, exit_size: AxleCount }
+
+fn Rig.passage(self) -> Passage {
+  Passage {
+    plate: Plate.towing.name,
+    trailers: @trailers.map(trailer => Text(trailer.plate.name)),
+    entry: List.filled_by(@entry_size, at => reading(at)),
+    exit: List.filled_by(@exit_size, at => reading(at + 1)),
+  }
+}
+
+fn Rig.flags(self) -> List<Flag> {
+  given = @trailers.map(trailer => register[trailer.answer])
+  axles.mismatches(@passage(), register[@towing], tolerance_mm, given)
+}
+
+// Calls trailer 1 by the first of these numbers, and so on.
+fn renumbered(flag: Flag, numbers: [Int]) -> Flag {
+  :trailer(number, own) = flag else return flag
+  :trailer(numbers[number - 1], own)
+}
+
+test "showing the towing vehicle's plate on trailers gets the same flags as leaving it out" (
+  rig: Rig,
+) {
+  kept = List
+    .filled_by(rig.trailers.size, at => at + 1)
+    .filter(number => rig.trailers[number - 1].plate != :towing)
+  left_out = Rig { ..rig, trailers: kept.map(number => rig.trailers[number - 1]) }
+  expect rig.flags() == left_out.flags().map(flag => renumbered(flag, kept))
 }
