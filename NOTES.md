@@ -15,8 +15,9 @@
 9. Trouble in finding a trailer's registration never hides a gap, wheel or lifting mismatch on a vehicle ahead of it.
 10. No length that I'm shown in metres is off from the measured one by as much as 1 in its last place. With 3 places, it's exact.
 11. In metres, I'm shown just my counted axles, in order, each with its wheels.
+12. Showing the towing vehicle's plate on a trailer gets me the same flags as leaving it out, apart from the trailers' numbers.
 
-The compared vehicles are the towing vehicle and its trailers, up to the first whose registration wasn't found, and N is the total of their registered axles. If every registration was found, an acceptable number is from N to N plus the last vehicle's allowance. Otherwise it's at least N. If the towing vehicle's wasn't found, nothing is compared. An allowance covers only the axles behind the last plate, so a dolly with no plate, ahead of a trailer that has one, is more than rule 8 lets me tow.
+A trailer with the towing vehicle's plate counts as having no plate, in all of these. The compared vehicles are the towing vehicle and the trailers that have plates, up to the first whose registration wasn't found, and N is the total of their registered axles. If every registration was found, an acceptable number is from N to N plus the last vehicle's allowance. Otherwise it's at least N. If the towing vehicle's wasn't found, nothing is compared. An allowance covers only the axles behind the last plate, so a dolly with no plate, ahead of a trailer that has one, is more than rule 8 lets me tow.
 
 ## Other rules
 - The gap before each vehicle's front axle is never compared, since it has no axle of the same vehicle before it. A trailer's is still part of the layout.
@@ -27,7 +28,7 @@ The compared vehicles are the towing vehicle and its trailers, up to the first w
 - The lookup is `readonly`, and the package needs no grants. A caller with a remote register asks it first, and it's up to them to ask for the right plates.
 - Two rows have the same class only if it's spelled exactly alike in both.
 - Each plate goes to the lookup once, just as it was given, the towing vehicle's first and then the trailers' in order. That holds for a repeated plate, after a failed lookup, and on a review.
-- A repeated plate stands for another vehicle each time, and isn't flagged for being repeated.
+- Any other repeated plate stands for another vehicle each time, and isn't flagged for being repeated.
 - A registration with no axles is still a vehicle, so if it's the last, its allowance is the one that counts.
 - A flag holds an axle's index in the passage's lists, from 0. Its text numbers the axles from 1.
 - One axle's flags come in this order: its gap, its wheels, its lifting.

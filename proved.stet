@@ -95,8 +95,7 @@ pub fn assess_anything(
   claim terminates
 
   spec given = passage.trailers.map(plate => find_in(register, plate))
-  spec rig = axles.rig_of(find_in(register, passage.plate), given, given.size)
-  prove rig == [find_in(register, passage.plate)] + given
+  spec rig = axles.rig_of(passage, find_in(register, passage.plate), given)
   prove given.sum(registration => axles.axles_of(registration).size) <= 1 << 55
   prove axles.axles_ahead_of(rig.size, rig) <= (1 << 55) + (1 << 48)
   axles.assess(passage, rows, plate => find_in(register, plate), tolerance)
@@ -252,18 +251,24 @@ pub fn show_anything(layout: Layout, places: Places) -> Text {
   layout.in_metres(places)
 }
 
-// In the laws below, `rig` has the towing vehicle's registration, and then each trailer's.
+// In the laws below, `given` has the towing vehicle's registration, and then each trailer's. `rig`
+// has the same, but none for a trailer with the towing vehicle's plate.
+spec fn rig_from(passage: Passage, given: [Registration]) -> [Registration?] {
+  if given.is_empty() { [] } else { axles.rig_of(passage, given[0], given[1..]) }
+}
 
 // A rig whose vehicles are just as they're registered, and which lifts and tows only what it may,
 // is never flagged, whatever its couplings measure.
-pub proof fn honest_vehicles_pass(passage: Passage, rig: [Registration], tolerance: u32) {
-  require rig.size == passage.trailers.size + 1
-  require axles.mismatches(passage, rig[0], tolerance, rig[1..]) returns _
+pub proof fn honest_vehicles_pass(passage: Passage, given: [Registration], tolerance: u32) {
+  spec rig = rig_from(passage, given)
+
+  require given.size == passage.trailers.size + 1
+  require axles.mismatches(passage, given[0], tolerance, given[1..]) returns _
   require is_as_registered(passage.entry, rig), is_as_registered(passage.exit, rig)
 
-  claim axles.mismatches(passage, rig[0], tolerance, rig[1..]).is_empty()
+  claim axles.mismatches(passage, given[0], tolerance, given[1..]).is_empty()
 
-  flagged_if_due(passage, rig, tolerance)
+  flagged_if_due(passage, given, tolerance)
   prove axles.compared_count(rig) == rig.size
   prove every flag: Flag { not axles.is_due(flag, passage, rig, tolerance) }
 }
@@ -272,28 +277,31 @@ pub proof fn honest_vehicles_pass(passage: Passage, rig: [Registration], toleran
 // whatever that loop read.
 pub proof fn a_miscount_is_not_held_against_honest_vehicles(
   passage: Passage,
-  rig: [Registration],
+  given: [Registration],
   tolerance: u32,
 ) {
-  require rig.size == passage.trailers.size + 1
-  require axles.mismatches(passage, rig[0], tolerance, rig[1..]) returns _
+  spec rig = rig_from(passage, given)
+
+  require given.size == passage.trailers.size + 1
+  require axles.mismatches(passage, given[0], tolerance, given[1..]) returns _
   require not (has_room_for(passage.entry.size, rig) and has_room_for(passage.exit.size, rig))
   require is_as_registered(passage.entry, rig) or is_as_registered(passage.exit, rig)
 
-  claim every flag in axles.mismatches(passage, rig[0], tolerance, rig[1..]) {
+  claim every flag in axles.mismatches(passage, given[0], tolerance, given[1..]) {
     flag is :axle_count(_) | :axle_count_outside(_)
   }
 
-  flagged_if_due(passage, rig, tolerance)
+  flagged_if_due(passage, given, tolerance)
   prove every flag: Flag { not axles.is_axle_flag(flag, passage, rig, tolerance) }
 }
 
 // Unless the operator sets a tolerance, no other rig gets through without a flag.
-pub proof fn any_difference_is_flagged(passage: Passage, rig: [Registration]) {
-  spec flags = axles.mismatches(passage, rig[0], trailers: rig[1..])
+pub proof fn any_difference_is_flagged(passage: Passage, given: [Registration]) {
+  spec rig = rig_from(passage, given)
+  spec flags = axles.mismatches(passage, given[0], trailers: given[1..])
 
-  require rig.size == passage.trailers.size + 1
-  require axles.mismatches(passage, rig[0], trailers: rig[1..]) returns _
+  require given.size == passage.trailers.size + 1
+  require axles.mismatches(passage, given[0], trailers: given[1..]) returns _
 
   claim if flags.is_empty() {
     is_as_registered(passage.entry, rig) and is_as_registered(passage.exit, rig)
@@ -301,7 +309,7 @@ pub proof fn any_difference_is_flagged(passage: Passage, rig: [Registration]) {
 
   if flags.is_empty() {
     // These name the flag that each difference would have raised.
-    prove every vehicle, registration in rig { is_found(registration) } by {
+    prove every vehicle, registration in rig { not is_missing(registration) } by {
       prove not flags.has(against(vehicle, :not_registered))
       prove not flags.has(against(vehicle, :registration_unavailable))
     }
@@ -315,8 +323,8 @@ pub proof fn any_difference_is_flagged(passage: Passage, rig: [Registration]) {
           and is_like(passage.exit, axles.axles_ahead_of(vehicle, rig), own, axle)
       }
     } by {
-      no_loop_hides_a_mismatch(passage, rig, 0, passage.entry, vehicle, own)
-      no_loop_hides_a_mismatch(passage, rig, 0, passage.exit, vehicle, own)
+      no_loop_hides_a_mismatch(passage, given, 0, passage.entry, vehicle, own)
+      no_loop_hides_a_mismatch(passage, given, 0, passage.exit, vehicle, own)
     }
   }
 }
@@ -328,21 +336,22 @@ pub type Fault = gap | wheels | lifted
 // the vehicle's registration.
 pub proof fn no_loop_hides_a_mismatch(
   passage: Passage,
-  rig: [Registration],
+  given: [Registration],
   tolerance: u32,
   seen: [Axle],
   vehicle: Size,
   own: Size,
 ) {
-  spec flags = axles.mismatches(passage, rig[0], tolerance, rig[1..])
+  spec rig = rig_from(passage, given)
+  spec flags = axles.mismatches(passage, given[0], tolerance, given[1..])
   spec axle = axles.axles_of(rig[vehicle])[own]
   spec at = axles.axles_ahead_of(vehicle, rig) + own
 
-  require rig.size == passage.trailers.size + 1
-  require axles.mismatches(passage, rig[0], tolerance, rig[1..]) returns _
+  require given.size == passage.trailers.size + 1
+  require axles.mismatches(passage, given[0], tolerance, given[1..]) returns _
   require seen == passage.entry or seen == passage.exit
   require axles.is_acceptable(seen.size, rig)
-  require vehicle < rig.size, every ahead in 0..=vehicle { is_found(rig[ahead]) }
+  require vehicle < rig.size, every ahead in 0..=vehicle { not is_missing(rig[ahead]) }
   require own < axles.axles_of(rig[vehicle]).size
 
   claim 0 <= at < seen.size
@@ -366,16 +375,16 @@ pub proof fn no_loop_hides_a_mismatch(
     spec exit = passage.exit[at]
     spec gaps = Readings { entry: entry.gap_mm, exit: exit.gap_mm, registered: axle.gap_mm }
     spec wheels = Readings { entry: entry.wheels, exit: exit.wheels, registered: axle.wheels }
-    axle_flagged_if_due(against(vehicle, :gap(at, gaps)), passage, rig, tolerance)
-    axle_flagged_if_due(against(vehicle, :wheels(at, wheels)), passage, rig, tolerance)
-    axle_flagged_if_due(against(vehicle, :lifted(at)), passage, rig, tolerance)
+    axle_flagged_if_due(against(vehicle, :gap(at, gaps)), passage, given, tolerance)
+    axle_flagged_if_due(against(vehicle, :wheels(at, wheels)), passage, given, tolerance)
+    axle_flagged_if_due(against(vehicle, :lifted(at)), passage, given, tolerance)
   } else {
     spec source = if seen == passage.entry { Loop.entry } else { Loop.exit }
     spec gap = LoopReading { source, seen: seen[at].gap_mm, registered: axle.gap_mm }
     spec wheels = LoopReading { source, seen: seen[at].wheels, registered: axle.wheels }
-    axle_flagged_if_due(against(vehicle, :loop_gap(at, gap)), passage, rig, tolerance)
-    axle_flagged_if_due(against(vehicle, :loop_wheels(at, wheels)), passage, rig, tolerance)
-    axle_flagged_if_due(against(vehicle, :loop_lifted(at, source)), passage, rig, tolerance)
+    axle_flagged_if_due(against(vehicle, :loop_gap(at, gap)), passage, given, tolerance)
+    axle_flagged_if_due(against(vehicle, :loop_wheels(at, wheels)), passage, given, tolerance)
+    axle_flagged_if_due(against(vehicle, :loop_lifted(at, source)), passage, given, tolerance)
   }
 }
 
@@ -383,20 +392,21 @@ pub proof fn no_loop_hides_a_mismatch(
 // still flagged.
 pub proof fn a_missing_trailer_hides_nothing_ahead(
   passage: Passage,
-  rig: [Registration],
+  given: [Registration],
   troubled: [Registration],
   tolerance: u32,
   vehicle: Size,
   fault: Fault,
   at: Size,
 ) {
-  spec flags = axles.mismatches(passage, rig[0], tolerance, rig[1..])
+  spec rig = rig_from(passage, given)
+  spec flags = axles.mismatches(passage, given[0], tolerance, given[1..])
 
-  require rig.size == passage.trailers.size + 1, troubled.size == rig.size
-  require axles.mismatches(passage, rig[0], tolerance, rig[1..]) returns _
+  require given.size == passage.trailers.size + 1, troubled.size == given.size
+  require axles.mismatches(passage, given[0], tolerance, given[1..]) returns _
   require axles.mismatches(passage, troubled[0], tolerance, troubled[1..]) returns _
   require every place, answer in troubled {
-    answer == rig[place] or (place > vehicle and not is_found(answer))
+    answer == given[place] or (place > vehicle and is_missing(answer))
   }
 
   claim if has_flag(flags, vehicle, fault, at) {
@@ -404,11 +414,12 @@ pub proof fn a_missing_trailer_hides_nothing_ahead(
   }
 
   if has_flag(flags, vehicle, fault, at) {
-    flagged_if_due(passage, rig, tolerance)
-    spec compared = axles.compared_count(troubled)
+    flagged_if_due(passage, given, tolerance)
+    spec troubled_rig = rig_from(passage, troubled)
+    spec compared = axles.compared_count(troubled_rig)
     prove vehicle < compared <= axles.compared_count(rig)
-    prove troubled[..compared] == rig[..compared]
-    prove troubled[..vehicle] == rig[..vehicle]
+    prove troubled_rig[..compared] == rig[..compared]
+    prove troubled_rig[..vehicle] == rig[..vehicle]
     axles.axles_add_up(compared, axles.compared_count(rig), rig)
     spec own = at - axles.axles_ahead_of(vehicle, rig)
     prove 0 <= own < axles.axles_of(rig[vehicle]).size
@@ -427,21 +438,21 @@ pub proof fn a_missing_trailer_hides_nothing_ahead(
 pub proof fn the_towing_plate_is_as_good_as_none(
   shown: Passage,
   left_out: Passage,
-  rig: [Registration],
+  given: [Registration],
   tolerance: u32,
   trailer: Size,
 ) {
-  spec fewer = rig.without(trailer)
+  spec fewer = given.without(trailer)
 
-  require rig.size == shown.trailers.size + 1, 0 < trailer < rig.size
+  require given.size == shown.trailers.size + 1, 0 < trailer < given.size
   require shown.trailers[trailer - 1] == shown.plate
   require left_out.trailers == shown.trailers.without(trailer - 1), left_out.plate == shown.plate
   require left_out.entry == shown.entry, left_out.exit == shown.exit
-  require axles.mismatches(shown, rig[0], tolerance, rig[1..]) returns _
+  require axles.mismatches(shown, given[0], tolerance, given[1..]) returns _
   require axles.mismatches(left_out, fewer[0], tolerance, fewer[1..]) returns _
 
   claim every flag: Flag {
-    axles.mismatches(shown, rig[0], tolerance, rig[1..]).has(flag)
+    axles.mismatches(shown, given[0], tolerance, given[1..]).has(flag)
       == (renumbered(flag, trailer) is some(same)
         and axles.mismatches(left_out, fewer[0], tolerance, fewer[1..]).has(same))
   }
@@ -457,25 +468,27 @@ spec fn moved_up(number: Size, gone: Size) -> Size {
   if number > gone { number - 1 } else { number }
 }
 
-proof fn flagged_if_due(passage: Passage, rig: [Registration], tolerance: u32) {
-  require rig.size == passage.trailers.size + 1
-  require axles.mismatches(passage, rig[0], tolerance, rig[1..]) returns _
+proof fn flagged_if_due(passage: Passage, given: [Registration], tolerance: u32) {
+  spec rig = rig_from(passage, given)
 
-  claim if axles.mismatches(passage, rig[0], tolerance, rig[1..]) returns flags {
+  require given.size == passage.trailers.size + 1
+  require axles.mismatches(passage, given[0], tolerance, given[1..]) returns _
+
+  claim if axles.mismatches(passage, given[0], tolerance, given[1..]) returns flags {
     every flag: Flag {
       flags.has(flag) == axles.is_due(flag, passage, rig, tolerance)
     }
   }
-
-  prove axles.rig_of(rig[0], rig[1..], passage.trailers.size) == rig
 }
 
-proof fn axle_flagged_if_due(flag: Flag, passage: Passage, rig: [Registration], tolerance: u32) {
-  require rig.size == passage.trailers.size + 1
-  require axles.mismatches(passage, rig[0], tolerance, rig[1..]) returns _
+proof fn axle_flagged_if_due(flag: Flag, passage: Passage, given: [Registration], tolerance: u32) {
+  spec rig = rig_from(passage, given)
+
+  require given.size == passage.trailers.size + 1
+  require axles.mismatches(passage, given[0], tolerance, given[1..]) returns _
 
   claim if axles.is_axle_flag(flag, passage, rig, tolerance) {
-    axles.mismatches(passage, rig[0], tolerance, rig[1..]).has(flag)
+    axles.mismatches(passage, given[0], tolerance, given[1..]).has(flag)
   }
 }
 
@@ -496,9 +509,9 @@ spec fn has_flag(flags: [Flag], vehicle: Int, fault: Fault, at: Int) -> Bool {
 }
 
 // Whether a report is of these vehicles in turn, with no more behind them than the last may tow.
-spec fn is_as_registered(seen: [Axle], rig: [Registration]) -> Bool {
+spec fn is_as_registered(seen: [Axle], rig: [Registration?]) -> Bool {
   has_room_for(seen.size, rig)
-    and (every registration in rig { is_found(registration) })
+    and (every registration in rig { not is_missing(registration) })
     and every vehicle, registration in rig {
       every own, axle in axles.axles_of(registration) {
         is_like(seen, axles.axles_ahead_of(vehicle, rig), own, axle)
@@ -506,11 +519,10 @@ spec fn is_as_registered(seen: [Axle], rig: [Registration]) -> Bool {
     }
 }
 
-spec fn has_room_for(count: Int, rig: [Registration]) -> Bool {
-  rig.last() is some(last)
-    and 0
-      <= count - rig.sum(registration => axles.axles_of(registration).size)
-      <= axles.allowance_of(last)
+spec fn has_room_for(count: Int, rig: [Registration?]) -> Bool {
+  0
+    <= count - rig.sum(registration => axles.axles_of(registration).size)
+    <= axles.last_allowance(rig)
 }
 
 // Whether a report shows one of a vehicle's axles as it's registered. The vehicle starts at
@@ -522,6 +534,6 @@ spec fn is_like(seen: [Axle], first: Int, own: Int, axle: RegisteredAxle) -> Boo
     and (reading.is_grounded or axle.is_liftable)
 }
 
-spec fn is_found(registration: Registration) -> Bool {
-  registration is :found(_) | :found_with_allowance(_, _)
+spec fn is_missing(registration: Registration?) -> Bool {
+  registration is some(:not_registered | :unavailable)
 }

@@ -83,14 +83,15 @@ Flag is Shown {
 // Lists the plates whose registrations weren't found, an unacceptable number of axles, and then
 // each way in which either loop's report differs from the registrations, front first. A gap may be
 // off by up to gap_tolerance_mm. `trailers` has the registrations of the passage's trailers, in
-// order. A trailer that's given none couldn't be looked up, and spare ones are ignored.
+// order. A trailer that's given none couldn't be looked up, and spare ones are ignored. So is
+// whatever is given for a trailer with the towing vehicle's plate, which counts as having no plate.
 pub fn mismatches(
   passage: Passage,
   registration: Registration,
   gap_tolerance_mm: u32 = 0,
   trailers: [Registration] = [],
 ) -> List<Flag> {
-  spec vehicles = rig_of(registration, trailers, passage.trailers.size)
+  spec vehicles = rig_of(passage, registration, trailers)
 
   claim every flag: Flag {
     result.has(flag) == is_due(flag, passage, vehicles, gap_tolerance_mm)
@@ -101,9 +102,9 @@ pub fn mismatches(
     is_acceptable(passage.entry.size, vehicles) and is_acceptable(passage.exit.size, vehicles)
   }
 
-  rig = Rig { towing: registration, trailers, size: passage.trailers.size + 1 }
+  rig = Rig { passage, towing: registration, trailers }
   var flags = rig.plate_flags()
-  counts = rig.counts(passage) else return flags
+  counts = rig.counts() else return flags
   is_entry_compared = counts.accepts(counts.entry)
   is_exit_compared = counts.accepts(counts.exit)
   prove is_entry_compared == is_acceptable(passage.entry.size, vehicles)
@@ -117,7 +118,7 @@ pub fn mismatches(
   // Nothing says which axle is which in a report with an unacceptable number of them, or behind a
   // vehicle whose registration wasn't found.
   var first = 0
-  for number in 0..rig.size {
+  for number in 0..rig.size() {
     invariant number <= compared_count(vehicles) and first == axles_ahead_of(number, vehicles)
     invariant every flag: Flag {
       flags.has(flag)
@@ -128,7 +129,8 @@ pub fn mismatches(
     invariant is_in_order(flags) and stop_short_of(first, flags)
 
     prove rig.registration(number) == vehicles[number]
-    (axles, _) = rig.registration(number).details() else break
+    answer = rig.registration(number) else continue
+    (axles, _) = answer.details() else break
 
     prove number < compared_count(vehicles) and axles == axles_of(vehicles[number])
     proof axles_add_up(number + 1, compared_count(vehicles), vehicles)
@@ -149,14 +151,20 @@ pub fn mismatches(
 
 // The registrations of a passage's vehicles. Vehicle 0 tows the others, so a trailer's number is
 // also its place.
-type Rig { towing: read Registration, trailers: [Registration], size: Size }
+type Rig { passage: read Passage, towing: read Registration, trailers: [Registration] }
 
-spec fn Rig.vehicles(self) -> [Registration] { rig_of(@towing, @trailers, @size - 1) }
+spec fn Rig.vehicles(self) -> [Registration?] { rig_of(@passage, @towing, @trailers) }
+
+fn Rig.size(self) -> Size { @passage.trailers.size + 1 }
 
 const not_given: Registration = :unavailable
 
-fn Rig.registration(self, vehicle: Size) -> read Registration {
-  if vehicle == 0 { @towing } else { @trailers.get(vehicle - 1) else not_given }
+// Returns none for a trailer with the towing vehicle's plate, as some countries require of a
+// caravan. That plate says nothing about the trailer, so it counts as having none.
+fn Rig.registration(self, vehicle: Size) -> read Registration? {
+  if vehicle == 0 { return @towing }
+  if @passage.trailers[vehicle - 1] == @passage.plate { return none }
+  @trailers.get(vehicle - 1) else not_given
 }
 
 fn Rig.plate_flags(self) -> List<Flag> {
@@ -164,12 +172,13 @@ fn Rig.plate_flags(self) -> List<Flag> {
   claim is_in_order(result)
 
   var flags = List<Flag>()
-  for vehicle in 0..@size {
+  for vehicle in 0..@size() {
     invariant every flag: Flag {
       flags.has(flag) == (is_plate_flag(flag, @vehicles()) and vehicle_of(flag) < vehicle)
     }
 
-    match @registration(vehicle) {
+    registration = @registration(vehicle) else continue
+    match registration {
       :not_registered => flags.push(against(vehicle, :not_registered))
       :unavailable => flags.push(against(vehicle, :registration_unavailable))
       :found(_) | :found_with_allowance(_, _) => {}
@@ -180,28 +189,28 @@ fn Rig.plate_flags(self) -> List<Flag> {
 }
 
 // Returns none if the towing vehicle's registration wasn't found, since nothing is then compared.
-fn Rig.counts(self, passage: Passage) -> Counts? {
-  proved require @size > 0
+fn Rig.counts(self) -> Counts? {
   claim (result is none) == (compared_count(@vehicles()) == 0)
-  claim if result is some(found) { are_counts_of(found, passage, @vehicles()) }
+  claim if result is some(found) { are_counts_of(found, @passage, @vehicles()) }
 
   (axles, allowance) = try @towing.details()
   var counts = Counts {
-    entry: passage.entry.size,
-    exit: passage.exit.size,
+    entry: @passage.entry.size,
+    exit: @passage.exit.size,
     least: axles.size,
     most: axles.size + allowance,
   }
 
-  for vehicle in 1..@size {
+  for vehicle in 1..@size() {
     invariant vehicle <= compared_count(@vehicles())
     invariant counts.least == axles_ahead_of(vehicle, @vehicles())
     invariant counts.most is some(most)
-      and most == counts.least + allowance_of(@vehicles()[vehicle - 1])
+      and most == counts.least + last_allowance(@vehicles()[..vehicle])
 
-    (trailer_axles, trailer_allowance) = @registration(vehicle).details()
+    registration = @registration(vehicle) else continue
+    (trailer_axles, trailer_allowance) = registration.details()
       else return Counts { ..counts, most: none }
-    proof axles_add_up(vehicle + 1, @size, @vehicles())
+    proof axles_add_up(vehicle + 1, @size(), @vehicles())
     counts.least += trailer_axles.size
     counts.most = counts.least + trailer_allowance
   }
@@ -345,14 +354,17 @@ fn Readings.differ_by_more_than(self, tolerance: Int) -> Bool {
 
 // The claims are written in terms of these definitions, which are never compiled.
 
-// The registration of each of a passage's vehicles, front first.
+// The registration of each of a passage's vehicles, front first. It's none for a trailer with the
+// towing vehicle's plate.
 pub spec fn rig_of(
+  passage: Passage,
   towing: Registration,
   trailers: [Registration],
-  trailer_count: Int,
-) -> [Registration] {
-  range_list(0, trailer_count + 1).map(vehicle => if vehicle == 0 {
-    towing
+) -> [Registration?] {
+  range_list(0, passage.trailers.size + 1).map(vehicle => if vehicle == 0 {
+    some(towing)
+  } else if passage.trailers.get(vehicle - 1) == passage.plate {
+    none
   } else if 0 < vehicle <= trailers.size {
     trailers[vehicle - 1]
   } else {
@@ -361,28 +373,28 @@ pub spec fn rig_of(
 }
 
 // Whether a flag tells the truth about a passage, and about a mismatch.
-pub spec fn is_due(flag: Flag, passage: Passage, rig: [Registration], tolerance: Int) -> Bool {
+pub spec fn is_due(flag: Flag, passage: Passage, rig: [Registration?], tolerance: Int) -> Bool {
   is_plate_flag(flag, rig)
     or is_count_flag(flag, passage, rig)
     or is_axle_flag(flag, passage, rig, tolerance)
 }
 
-pub spec fn is_plate_flag(flag: Flag, rig: [Registration]) -> Bool {
+pub spec fn is_plate_flag(flag: Flag, rig: [Registration?]) -> Bool {
   vehicle = vehicle_of(flag)
   is_against(vehicle, flag) and vehicle < rig.size and match rig[vehicle] {
-    :not_registered => without_trailer(flag) is :not_registered
-    :unavailable => without_trailer(flag) is :registration_unavailable
-    :found(_) | :found_with_allowance(_, _) => false
+    some(:not_registered) => without_trailer(flag) is :not_registered
+    some(:unavailable) => without_trailer(flag) is :registration_unavailable
+    some(:found(_) | :found_with_allowance(_, _)) | none => false
   }
 }
 
-pub spec fn is_count_flag(flag: Flag, passage: Passage, rig: [Registration]) -> Bool {
+pub spec fn is_count_flag(flag: Flag, passage: Passage, rig: [Registration?]) -> Bool {
   if compared_count(rig) == 0 { return false }
   if is_acceptable(passage.entry.size, rig) and is_acceptable(passage.exit.size, rig) {
     return false
   }
 
-  if compared_count(rig) == rig.size and allowance_of(rig[rig.size - 1]) == 0 {
+  if compared_count(rig) == rig.size and last_allowance(rig) == 0 {
     flag is :axle_count(counts)
       and shows_difference(
         counts,
@@ -396,12 +408,12 @@ pub spec fn is_count_flag(flag: Flag, passage: Passage, rig: [Registration]) -> 
   }
 }
 
-pub spec fn are_counts_of(counts: Counts, passage: Passage, rig: [Registration]) -> Bool {
+pub spec fn are_counts_of(counts: Counts, passage: Passage, rig: [Registration?]) -> Bool {
   counts.entry == passage.entry.size
     and counts.exit == passage.exit.size
     and counts.least == axles_ahead_of(compared_count(rig), rig)
     and if rig.size > 0 and compared_count(rig) == rig.size {
-      counts.most is some(most) and most == counts.least + allowance_of(rig[rig.size - 1])
+      counts.most is some(most) and most == counts.least + last_allowance(rig)
     } else {
       counts.most is none
     }
@@ -410,7 +422,7 @@ pub spec fn are_counts_of(counts: Counts, passage: Passage, rig: [Registration])
 pub spec fn is_axle_flag(
   flag: Flag,
   passage: Passage,
-  rig: [Registration],
+  rig: [Registration?],
   tolerance: Int,
 ) -> Bool {
   vehicle = vehicle_of(flag)
@@ -430,11 +442,11 @@ pub spec fn is_axle_flag(
 }
 
 // The vehicles are compared up to the first whose registration wasn't found.
-pub spec fn compared_count(rig: [Registration]) -> Int {
-  rig.find_where(registration => registration is :not_registered | :unavailable) else rig.size
+pub spec fn compared_count(rig: [Registration?]) -> Int {
+  rig.find_where(registration => registration is some(:not_registered | :unavailable)) else rig.size
 }
 
-pub spec fn axles_ahead_of(vehicle: Int, rig: [Registration]) -> Int {
+pub spec fn axles_ahead_of(vehicle: Int, rig: [Registration?]) -> Int {
   if 0 <= vehicle <= rig.size {
     rig[..vehicle].sum(registration => axles_of(registration).size)
   } else {
@@ -442,27 +454,35 @@ pub spec fn axles_ahead_of(vehicle: Int, rig: [Registration]) -> Int {
   }
 }
 
-pub proof fn axles_add_up(ahead: Int, behind: Int, rig: [Registration]) {
+pub proof fn axles_add_up(ahead: Int, behind: Int, rig: [Registration?]) {
   require 0 <= ahead <= behind <= rig.size
 
   claim 0 <= axles_ahead_of(ahead, rig) <= axles_ahead_of(behind, rig)
 }
 
 // Whether a loop may report this many axles.
-pub spec fn is_acceptable(count: Int, rig: [Registration]) -> Bool {
+pub spec fn is_acceptable(count: Int, rig: [Registration?]) -> Bool {
   compared = compared_count(rig)
   least = axles_ahead_of(compared, rig)
-  compared > 0
-    and count >= least
-    and (compared < rig.size or count <= least + allowance_of(rig[rig.size - 1]))
+  compared > 0 and count >= least and (compared < rig.size or count <= least + last_allowance(rig))
 }
 
-pub spec fn axles_of(registration: Registration) -> [RegisteredAxle] {
-  if registration is :found(axles) | :found_with_allowance(axles, _) { axles } else { [] }
+pub spec fn axles_of(registration: Registration?) -> [RegisteredAxle] {
+  if registration is some(:found(axles) | :found_with_allowance(axles, _)) { axles } else { [] }
 }
 
 pub spec fn allowance_of(registration: Registration) -> Int {
   if registration is :found_with_allowance(_, allowance) { allowance } else { 0 }
+}
+
+// The allowance of the last vehicle that has a plate of its own.
+pub spec fn last_allowance(rig: [Registration?]) -> Int {
+  if rig.is_empty() { return 0 }
+  if rig[rig.size - 1] is some(last) {
+    allowance_of(last)
+  } else {
+    last_allowance(rig[..rig.size - 1])
+  }
 }
 
 // In these two, the vehicle's front axle is at `first` in the loops' reports.

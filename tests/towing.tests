@@ -251,7 +251,7 @@ test "a repeated plate is checked against the answer that it got each time" {
     Register.find.answer_next(:ok(look_up(plate)))
   }
 
-  assessment = axles.assess(passage_of(rig, "A", ["A", "A", "A"]), tariff, ask_register)
+  assessment = axles.assess(passage_of(rig, "A", ["B", "B", "B"]), tariff, ask_register)
   expect assessment.flags == [:trailer(2, :registration_unavailable), :trailer(3, :not_registered)]
 }
 

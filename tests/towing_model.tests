@@ -11,9 +11,14 @@ fn prefix_for(vehicle: Int) -> Text {
 }
 
 // The flags in words, given each vehicle's registration, front first.
-fn model_flags(entry: [Axle], exit: [Axle], rig: [Registration]) -> List<Text> {
-  var flags = List<Text>(), joined = List<Joined>(), is_all_found = true
+fn model_flags(passage: Passage, rig: [Registration]) -> List<Text> {
+  Passage { entry, exit, .. } = passage
+  plates = [passage.plate] + passage.trailers
+  var flags = List<Text>(), joined = List<Joined>(), is_all_found = true, last = 0
   for vehicle, registration in rig {
+    if vehicle > 0 and plates[vehicle] == plates[0] { continue }
+
+    last = vehicle
     prefix = prefix_for(vehicle)
     match registration {
       :not_registered => flags.push("{prefix}the plate isn't registered")
@@ -29,7 +34,7 @@ fn model_flags(entry: [Axle], exit: [Axle], rig: [Registration]) -> List<Text> {
   if rig[0] is :not_registered | :unavailable { return flags }
 
   least = joined.size
-  most = least + if rig.last() is some(:found_with_allowance(_, allowance)) { allowance } else { 0 }
+  most = least + if rig[last] is :found_with_allowance(_, allowance) { allowance } else { 0 }
   loops = [("entry", copy entry), ("exit", copy exit)].filter(
     ((_, seen)) => seen.size >= least and (seen.size <= most or not is_all_found)
   )
@@ -90,7 +95,11 @@ fn reading(at: Int) -> Axle {
 test "every small rig gets the model's flags, and the verdict that it has with no trailers" {
   chosen = List.filled_by(each(1..=3), _ => each(0..register.size))
   rig = chosen.map(at => register[at])
-  plates = chosen.map(at => "{at}")
+
+  // A plate starts with its place in the register. The rest lets two vehicles be alike, with the
+  // same plate or with their own.
+  is_shared = each(false, true)
+  plates = List.filled_by(chosen.size, at => "{chosen[at]} {if is_shared { 0 } else { at }}")
   rows = [Row { class: "short", axles: :at_most(2) }, Row { class: "long" }]
   for entry_size in 0..=7 {
     for exit_size in 0..=7 {
@@ -98,14 +107,15 @@ test "every small rig gets the model's flags, and the verdict that it has with n
         entry = List.filled_by(entry_size, at => reading(at + shift))
         exit = List.filled_by(exit_size, at => reading(at + 2 * shift))
         alone = Passage { plate: plates[0], entry, exit }
+        passage = Passage { ..alone, trailers: plates[1..] }
         assessment = axles.assess(
-          Passage { ..alone, trailers: plates[1..] },
+          passage,
           rows,
-          plate => register[plate.to_int() else panic("a plate is a place in the register")],
+          plate => register[plate[..1].to_int() else panic("a plate starts with a digit")],
           tolerance_mm,
         )
 
-        expect assessment.flags.map(flag => "{flag}") == model_flags(entry, exit, rig)
+        expect assessment.flags.map(flag => "{flag}") == model_flags(passage, rig)
         expect assessment.verdict == axles.classify(alone, rows)
       }
     }
@@ -119,7 +129,7 @@ test "any readings and registrations get the model's flags" (
 ) {
   trailers = List.filled_by(passage.trailers.size, at => given.get(at) else :unavailable)
   expect axles.mismatches(passage, towing, tolerance_mm, given).map(flag => "{flag}")
-    == model_flags(passage.entry, passage.exit, [towing] + trailers)
+    == model_flags(passage, [towing] + trailers)
 }
 
 // With so few plates, most rigs repeat one. Each listing gets its own answer from the register.
@@ -142,6 +152,11 @@ fn Rig.passage(self) -> Passage {
 fn Rig.flags(self) -> List<Flag> {
   given = @trailers.map(trailer => register[trailer.answer])
   axles.mismatches(@passage(), register[@towing], tolerance_mm, given)
+}
+
+test "a rig with repeated plates gets the model's flags" (rig: Rig) {
+  given = [register[rig.towing]] + rig.trailers.map(trailer => register[trailer.answer])
+  expect rig.flags().map(flag => "{flag}") == model_flags(rig.passage(), given)
 }
 
 // Calls trailer 1 by the first of these numbers, and so on.
