@@ -290,3 +290,36 @@ test "a trailer keeps its number behind one with the towing vehicle's plate" {
   expect flags(passage_of(seen, "TRACTOR", ["TRACTOR", "SEMI", "TRACTOR"]))
     == ["trailer 2: wheels on axle 4: 4 at the entry, 4 at the exit, 2 registered"]
 }
+
+const two_semis = report([2, 4, 2, 2, 2, 8, 2, 2], [3700, 5600, 1310, 1310, 5000, 1310, 1310])
+
+test "a trailer with an earlier trailer's plate is flagged, and still compared" {
+  expect flags(passage_of(two_semis, "TRACTOR", ["SEMI", "SEMI"])) == [
+    "trailer 2: the plate is also on trailer 1",
+    "trailer 2: wheels on axle 6: 8 at the entry, 8 at the exit, 2 registered",
+  ]
+}
+
+test "two dollies are flagged for sharing a name, though each is as it's registered" {
+  seen = report([2, 4, 4, 4], [3700, 3000, 3000])
+  expect flags(passage_of(seen, "TRACTOR", ["our dolly", "our dolly"]))
+    == ["trailer 2: the plate is also on trailer 1"]
+}
+
+test "a shared plate names the first trailer that has it, after the flag for its lookup" {
+  expect flags(passage_of(two_semis, "TRACTOR", ["FAKE", "SEMI", "FAKE", "FAKE"])) == [
+    "trailer 1: the plate isn't registered",
+    "trailer 3: the plate isn't registered",
+    "trailer 3: the plate is also on trailer 1",
+    "trailer 4: the plate isn't registered",
+    "trailer 4: the plate is also on trailer 1",
+  ]
+}
+
+test "a shared plate is flagged though nothing is compared, unless it's the towing vehicle's" {
+  expect flags(passage_of(two_semis, "DOWN", ["DOWN", "SEMI", "DOWN", "SEMI", "semi"])) == [
+    "the registration couldn't be looked up",
+    "trailer 4: the plate is also on trailer 2",
+    "trailer 5: the plate isn't registered",
+  ]
+}
