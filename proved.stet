@@ -433,6 +433,26 @@ pub proof fn a_missing_trailer_hides_nothing_ahead(
   }
 }
 
+// Two trailers that share a plate, other than the towing vehicle's, never get through. The later one
+// is flagged whatever the loops read, and whatever the lookup answers.
+pub proof fn a_shared_plate_is_flagged(
+  passage: Passage,
+  towing: Registration,
+  tolerance: u32,
+  trailers: [Registration],
+  earlier: Size,
+  later: Size,
+) {
+  require 0 < earlier < later <= passage.trailers.size
+  require passage.trailers[earlier - 1] == passage.trailers[later - 1]
+  require passage.trailers[later - 1] != passage.plate
+  require axles.mismatches(passage, towing, tolerance, trailers) returns _
+
+  claim any flag in axles.mismatches(passage, towing, tolerance, trailers) {
+    axles.is_against(later, flag)
+  }
+}
+
 // Showing the towing vehicle's plate on a trailer gets the same flags as leaving it out, apart from
 // the trailers' numbers, whatever registration is given for it.
 pub proof fn the_towing_plate_is_as_good_as_none(

@@ -28,7 +28,10 @@ fn model_flags(passage: Passage, rig: [Registration]) -> List<Text> {
       }
     }
 
-    is_all_found = flags.is_empty()
+    if registration is :not_registered | :unavailable { is_all_found = false }
+    if plates[..vehicle].find(plates[vehicle]) is some(first) {
+      flags.push("{prefix}the plate is also on trailer {first}")
+    }
   }
 
   if rig[0] is :not_registered | :unavailable { return flags }
