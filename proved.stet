@@ -257,13 +257,15 @@ spec fn rig_from(passage: Passage, given: [Registration]) -> [Registration?] {
   if given.is_empty() { [] } else { axles.rig_of(passage, given[0], given[1..]) }
 }
 
-// A rig whose vehicles are just as they're registered, and which lifts and tows only what it may,
-// is never flagged, whatever its couplings measure.
+// A rig whose vehicles are just as they're registered, whose trailers share no plate but the towing
+// vehicle's, and which lifts and tows only what it may, is never flagged, whatever its couplings
+// measure.
 pub proof fn honest_vehicles_pass(passage: Passage, given: [Registration], tolerance: u32) {
   spec rig = rig_from(passage, given)
 
   require given.size == passage.trailers.size + 1
   require axles.mismatches(passage, given[0], tolerance, given[1..]) returns _
+  require shares_no_plate(passage)
   require is_as_registered(passage.entry, rig), is_as_registered(passage.exit, rig)
 
   claim axles.mismatches(passage, given[0], tolerance, given[1..]).is_empty()
@@ -284,6 +286,7 @@ pub proof fn a_miscount_is_not_held_against_honest_vehicles(
 
   require given.size == passage.trailers.size + 1
   require axles.mismatches(passage, given[0], tolerance, given[1..]) returns _
+  require shares_no_plate(passage)
   require not (has_room_for(passage.entry.size, rig) and has_room_for(passage.exit.size, rig))
   require is_as_registered(passage.entry, rig) or is_as_registered(passage.exit, rig)
 
@@ -433,8 +436,8 @@ pub proof fn a_missing_trailer_hides_nothing_ahead(
   }
 }
 
-// Two trailers that share a plate, other than the towing vehicle's, never get through. The later one
-// is flagged whatever the loops read, and whatever the lookup answers.
+// Two trailers that share a plate, other than the towing vehicle's, never get through. The later
+// one is flagged whatever the loops read, and whatever the lookup answers.
 pub proof fn a_shared_plate_is_flagged(
   passage: Passage,
   towing: Registration,
@@ -449,7 +452,7 @@ pub proof fn a_shared_plate_is_flagged(
   require axles.mismatches(passage, towing, tolerance, trailers) returns _
 
   claim any flag in axles.mismatches(passage, towing, tolerance, trailers) {
-    axles.is_against(later, flag)
+    flag is :trailer(number, :shared_plate(first)) and number == later and first <= earlier
   }
 }
 
@@ -481,7 +484,10 @@ pub proof fn the_towing_plate_is_as_good_as_none(
 // How a flag reads once a trailer is left off the list. It's none if the flag names that trailer.
 spec fn renumbered(flag: Flag, gone: Size) -> Flag? {
   :trailer(number, own) = flag else return flag
-  if number == gone { none } else { :trailer(moved_up(number, gone), own) }
+  if number == gone { return none }
+  :shared_plate(first) = own else return :trailer(moved_up(number, gone), own)
+  if first == gone { return none }
+  :trailer(moved_up(number, gone), :shared_plate(moved_up(first, gone)))
 }
 
 spec fn moved_up(number: Size, gone: Size) -> Size {
@@ -537,6 +543,13 @@ spec fn is_as_registered(seen: [Axle], rig: [Registration?]) -> Bool {
         is_like(seen, axles.axles_ahead_of(vehicle, rig), own, axle)
       }
     }
+}
+
+// Whether the only plate that's on two trailers is the towing vehicle's.
+spec fn shares_no_plate(passage: Passage) -> Bool {
+  every later, plate in passage.trailers {
+    plate == passage.plate or every earlier in 0..later { passage.trailers[earlier] != plate }
+  }
 }
 
 spec fn has_room_for(count: Int, rig: [Registration?]) -> Bool {

@@ -43,6 +43,9 @@ pub type Flag =
   | axle_count_outside(Counts)
   // Holds a flag about the plate or an axle of a trailer. Trailers are numbered from 1.
   | trailer(number: Size, Flag)
+  // An earlier trailer has this trailer's plate. It holds the number of the first that does, and is
+  // always inside a :trailer.
+  | shared_plate(first_trailer: Size)
 
 Readings is Shown {
   fn text(self) -> Text {
@@ -67,6 +70,7 @@ Flag is Shown {
     match self {
       :not_registered => "the plate isn't registered"
       :registration_unavailable => "the registration couldn't be looked up"
+      :shared_plate(first) => "the plate is also on trailer {first}"
       :axle_count(readings) => "number of axles: {readings}"
       :axle_count_outside(counts) => "number of axles: {counts}"
       :wheels(axle, readings) => "wheels on axle {axle + 1}: {readings}"
@@ -80,11 +84,13 @@ Flag is Shown {
   }
 }
 
-// Lists the plates whose registrations weren't found, an unacceptable number of axles, and then
-// each way in which either loop's report differs from the registrations, front first. A gap may be
-// off by up to gap_tolerance_mm. `trailers` has the registrations of the passage's trailers, in
-// order. A trailer that's given none couldn't be looked up, and spare ones are ignored. So is
-// whatever is given for a trailer with the towing vehicle's plate, which counts as having no plate.
+// Lists the plates whose registrations weren't found or that trailers share, an unacceptable number
+// of axles, and then each way in which either loop's report differs from the registrations, front
+// first. A gap may be off by up to gap_tolerance_mm.
+//
+// `trailers` has the registrations of the passage's trailers, in order. A trailer that's given none
+// couldn't be looked up, and spare ones are ignored. So is whatever is given for a trailer with the
+// towing vehicle's plate, which counts as having no plate.
 pub fn mismatches(
   passage: Passage,
   registration: Registration,
@@ -112,7 +118,8 @@ pub fn mismatches(
   if not (is_entry_compared and is_exit_compared) { flags.push(counts.flag()) }
 
   prove every flag: Flag {
-    flags.has(flag) == (is_plate_flag(flag, vehicles) or is_count_flag(flag, passage, vehicles))
+    flags.has(flag)
+      == (is_plate_flag(flag, passage, vehicles) or is_count_flag(flag, passage, vehicles))
   }
 
   // Nothing says which axle is which in a report with an unacceptable number of them, or behind a
@@ -168,13 +175,16 @@ fn Rig.registration(self, vehicle: Size) -> read Registration? {
 }
 
 fn Rig.plate_flags(self) -> List<Flag> {
-  claim every flag: Flag { result.has(flag) == is_plate_flag(flag, @vehicles()) }
+  claim every flag: Flag {
+    result.has(flag) == is_plate_flag(flag, @passage, @vehicles())
+  }
+
   claim is_in_order(result)
 
-  var flags = List<Flag>()
+  var flags = List<Flag>(), first_trailers = Map<Str, Size>()
   for vehicle in 0..@size() {
     invariant every flag: Flag {
-      flags.has(flag) == (is_plate_flag(flag, @vehicles()) and vehicle_of(flag) < vehicle)
+      flags.has(flag) == (is_plate_flag(flag, @passage, @vehicles()) and vehicle_of(flag) < vehicle)
     }
 
     registration = @registration(vehicle) else continue
@@ -182,6 +192,11 @@ fn Rig.plate_flags(self) -> List<Flag> {
       :not_registered => flags.push(against(vehicle, :not_registered))
       :unavailable => flags.push(against(vehicle, :registration_unavailable))
       :found(_) | :found_with_allowance(_, _) => {}
+    }
+
+    if vehicle > 0 {
+      first = first_trailers.get_or_insert(@passage.trailers[vehicle - 1], vehicle)
+      if first != vehicle { flags.push(:trailer(vehicle, :shared_plate(first))) }
     }
   }
 
@@ -374,18 +389,28 @@ pub spec fn rig_of(
 
 // Whether a flag tells the truth about a passage, and about a mismatch.
 pub spec fn is_due(flag: Flag, passage: Passage, rig: [Registration?], tolerance: Int) -> Bool {
-  is_plate_flag(flag, rig)
+  is_plate_flag(flag, passage, rig)
     or is_count_flag(flag, passage, rig)
     or is_axle_flag(flag, passage, rig, tolerance)
 }
 
-pub spec fn is_plate_flag(flag: Flag, rig: [Registration?]) -> Bool {
+pub spec fn is_plate_flag(flag: Flag, passage: Passage, rig: [Registration?]) -> Bool {
   vehicle = vehicle_of(flag)
-  is_against(vehicle, flag) and vehicle < rig.size and match rig[vehicle] {
-    some(:not_registered) => without_trailer(flag) is :not_registered
-    some(:unavailable) => without_trailer(flag) is :registration_unavailable
-    some(:found(_) | :found_with_allowance(_, _)) | none => false
+  is_against(vehicle, flag) and vehicle < rig.size and match without_trailer(flag) {
+    :not_registered => rig[vehicle] is some(:not_registered)
+    :registration_unavailable => rig[vehicle] is some(:unavailable)
+    :shared_plate(first) => first < vehicle <= passage.trailers.size
+      and is_first_with(passage.trailers[vehicle - 1], first, passage)
+      and rig[vehicle] is not none
+    else => false
   }
+}
+
+// Whether this is the number of the first trailer that has the plate.
+pub spec fn is_first_with(plate: Str, trailer: Int, passage: Passage) -> Bool {
+  0 < trailer <= passage.trailers.size
+    and passage.trailers[trailer - 1] == plate
+    and every ahead in 0..trailer - 1 { passage.trailers[ahead] != plate }
 }
 
 pub spec fn is_count_flag(flag: Flag, passage: Passage, rig: [Registration?]) -> Bool {
@@ -515,7 +540,8 @@ pub spec fn is_mismatch(
     :lifted(at) => first <= at < end
       and not (registered[at - first].is_liftable
         or (entry[at].is_grounded and exit[at].is_grounded))
-    :not_registered | :registration_unavailable | :axle_count(_) | :axle_count_outside(_) => false
+    :not_registered | :registration_unavailable | :shared_plate(_) => false
+    :axle_count(_) | :axle_count_outside(_) => false
     :loop_gap(_, _) | :loop_wheels(_, _) | :loop_lifted(_, _) | :trailer(_, _) => false
   }
 }
@@ -541,7 +567,8 @@ pub spec fn is_loop_mismatch(
     :loop_lifted(at, named) => first <= at < end
       and named == source
       and not (registered[at - first].is_liftable or seen[at].is_grounded)
-    :not_registered | :registration_unavailable | :axle_count(_) | :axle_count_outside(_) => false
+    :not_registered | :registration_unavailable | :shared_plate(_) => false
+    :axle_count(_) | :axle_count_outside(_) => false
     :gap(_, _) | :wheels(_, _) | :lifted(_) | :trailer(_, _) => false
   }
 }
@@ -578,19 +605,21 @@ spec fn stop_short_of(at: Int, flags: [Flag]) -> Bool {
 
 pub spec fn stage(flag: Flag) -> Int {
   match without_trailer(flag) {
-    :not_registered | :registration_unavailable => 0
+    :not_registered | :registration_unavailable | :shared_plate(_) => 0
     :axle_count(_) | :axle_count_outside(_) => 1
     else => 2
   }
 }
 
-// An axle's gap comes before its wheels, and those before its lifting.
+// An axle's gap comes before its wheels, and those before its lifting. A plate's lookup comes
+// before its being shared.
 pub spec fn rank(flag: Flag) -> Int {
   match without_trailer(flag) {
     :gap(axle, _) | :loop_gap(axle, _) => 3 * axle
     :wheels(axle, _) | :loop_wheels(axle, _) => 3 * axle + 1
     :lifted(axle) | :loop_lifted(axle, _) => 3 * axle + 2
-    else => vehicle_of(flag)
+    :shared_plate(_) => 2 * vehicle_of(flag) + 1
+    else => 2 * vehicle_of(flag)
   }
 }
 

@@ -248,9 +248,17 @@ fn main() {
   passage = Passage { plate: "", trailers, entry: seen, exit: seen }
   flags = axles.assess(passage, [Row { class: "train" }], look_up).flags
   Console.print("{flags.size}\n{flags[0]}\n{flags[flags.size - 1]}")
+
+  // Every other trailer has the towing vehicle's plate, and each of the other plates is on two.
+  repeated = List.filled_by(count, at => if at % 2 == 0 { "" } else { "T{at % (count / 2)}" })
+  shared = axles.assess(Passage { ..passage, trailers: repeated }, [], look_up).flags
+  Console.print("{shared.size}\n{shared[shared.size - 2]}\n{shared[shared.size - 1]}")
 }
 END
 stet build --dev -o tmp/train >/dev/null
-test "$(tmp/train)" = "1000001
+test "$(timeout 60 tmp/train)" = "1000001
 trailer 1000000: the plate isn't registered
-trailer 999999: wheels on axle 1000000: 2 at the entry, 2 at the exit, 4 registered"
+trailer 999999: wheels on axle 1000000: 2 at the entry, 2 at the exit, 4 registered
+250001
+trailer 1000000: the plate is also on trailer 500000
+number of axles: 1000001 at the entry, 1000001 at the exit, 500001 registered"

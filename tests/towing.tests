@@ -252,7 +252,12 @@ test "a repeated plate is checked against the answer that it got each time" {
   }
 
   assessment = axles.assess(passage_of(rig, "A", ["B", "B", "B"]), tariff, ask_register)
-  expect assessment.flags == [:trailer(2, :registration_unavailable), :trailer(3, :not_registered)]
+  expect assessment.flags == [
+    :trailer(2, :registration_unavailable),
+    :trailer(2, :shared_plate(1)),
+    :trailer(3, :not_registered),
+    :trailer(3, :shared_plate(1)),
+  ]
 }
 
 test "a caravan that shows its car's plate isn't flagged, whatever registration it's given" {

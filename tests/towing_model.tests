@@ -165,7 +165,8 @@ test "a rig with repeated plates gets the model's flags" (rig: Rig) {
 // Calls trailer 1 by the first of these numbers, and so on.
 fn renumbered(flag: Flag, numbers: [Int]) -> Flag {
   :trailer(number, own) = flag else return flag
-  :trailer(numbers[number - 1], own)
+  :shared_plate(first) = own else return :trailer(numbers[number - 1], own)
+  :trailer(numbers[number - 1], :shared_plate(numbers[first - 1]))
 }
 
 test "showing the towing vehicle's plate on trailers gets the same flags as leaving it out" (

@@ -18,6 +18,7 @@ test "each flag has its own words, and numbers the axles from 1" {
       "number of axles: 1 at the entry, 6 at the exit, at least 2 expected",
     ),
     (:trailer(1, :not_registered), "trailer 1: the plate isn't registered"),
+    (:trailer(12, :shared_plate(3)), "trailer 12: the plate is also on trailer 3"),
     (:trailer(12, :lifted(29)), "trailer 12: axle 30 was lifted, but isn't registered as liftable"),
     (:wheels(0, readings), "wheels on axle 1: 4 at the entry, 6 at the exit, 2 registered"),
     (:wheels(11, readings), "wheels on axle 12: 4 at the entry, 6 at the exit, 2 registered"),
