@@ -97,8 +97,23 @@ pub fn assess_anything(
   spec given = passage.trailers.map(plate => find_in(register, plate))
   spec rig = axles.rig_of(passage, find_in(register, passage.plate), given)
   prove given.sum(registration => axles.axles_of(registration).size) <= 1 << 55
+  prove every at, registration in given {
+    axles.axles_of(rig[at + 1]).size <= axles.axles_of(registration).size
+  }
+
+  proof no_more_axles(rig[1..], given)
   prove axles.axles_ahead_of(rig.size, rig) <= (1 << 55) + (1 << 48)
   axles.assess(passage, rows, plate => find_in(register, plate), tolerance)
+}
+
+proof fn no_more_axles(rig: [Registration?], given: [Registration]) {
+  require rig.size == given.size
+  require every at, registration in given { rig[at] is none or rig[at] == registration }
+
+  claim rig.sum(registration => axles.axles_of(registration).size)
+    <= given.sum(registration => axles.axles_of(registration).size)
+
+  if not rig.is_empty() { no_more_axles(rig[..rig.size - 1], given[..given.size - 1]) }
 }
 
 // The verdict is the same whatever plates are listed. With assess_with, that leaves a trailer's
@@ -454,6 +469,12 @@ pub proof fn a_shared_plate_is_flagged(
   claim any flag in axles.mismatches(passage, towing, tolerance, trailers) {
     flag is :trailer(number, :shared_plate(first)) and number == later and first <= earlier
   }
+
+  // This names the flag.
+  spec first = (passage.trailers.find(passage.trailers[later - 1]) else 0) + 1
+  prove first <= earlier and axles.is_first_with(passage.trailers[later - 1], first, passage)
+  prove axles.mismatches(passage, towing, tolerance, trailers)
+    .has(:trailer(later, :shared_plate(first)))
 }
 
 // Showing the towing vehicle's plate on a trailer gets the same flags as leaving it out, apart from
@@ -478,6 +499,149 @@ pub proof fn the_towing_plate_is_as_good_as_none(
     axles.mismatches(shown, given[0], tolerance, given[1..]).has(flag)
       == (renumbered(flag, trailer) is some(same)
         and axles.mismatches(left_out, fewer[0], tolerance, fewer[1..]).has(same))
+  }
+
+  spec rig = rig_from(shown, given)
+  flagged_if_due(shown, given, tolerance)
+  flagged_if_due(left_out, fewer, tolerance)
+  prove rig[trailer] is none
+  prove rig_from(left_out, fewer) == rig.without(trailer)
+  prove every flag: Flag {
+    axles.is_due(flag, shown, rig, tolerance)
+      == (renumbered(flag, trailer) is some(same)
+        and axles.is_due(same, left_out, rig.without(trailer), tolerance))
+  } by {
+    same_plate_flags(flag, shown, left_out, rig, trailer)
+    same_count_flags(flag, shown, left_out, rig, trailer)
+    same_axle_flags(flag, shown, left_out, rig, tolerance, trailer)
+  }
+}
+
+// The lemmas below compare a rig with the one that leaves out `gone`, a trailer with the towing
+// vehicle's plate.
+
+proof fn same_plate_flags(
+  flag: Flag,
+  shown: Passage,
+  left_out: Passage,
+  rig: [Registration?],
+  gone: Size,
+) {
+  require rig.size == shown.trailers.size + 1, 0 < gone < rig.size
+  require left_out.trailers == shown.trailers.without(gone - 1)
+  require shown.trailers[gone - 1] == shown.plate
+  require every number in 1..rig.size {
+    (rig[number] is none) == (shown.trailers[number - 1] == shown.plate)
+  }
+
+  claim axles.is_plate_flag(flag, shown, rig)
+    == (renumbered(flag, gone) is some(same)
+      and axles.is_plate_flag(same, left_out, rig.without(gone)))
+
+  if flag is :trailer(number, :shared_plate(first))
+      and 0 < number < rig.size
+      and rig[number] is not none {
+    spec plate = shown.trailers[number - 1]
+    prove left_out.trailers[moved_up(number, gone) - 1] == plate
+    same_first_trailer(plate, first, shown, left_out, gone)
+  }
+}
+
+proof fn same_first_trailer(
+  plate: Text,
+  first: Size,
+  shown: Passage,
+  left_out: Passage,
+  gone: Size,
+) {
+  require 0 < gone <= shown.trailers.size, shown.trailers[gone - 1] != plate
+  require left_out.trailers == shown.trailers.without(gone - 1)
+
+  claim axles.is_first_with(plate, first, shown)
+    == (first != gone and axles.is_first_with(plate, moved_up(first, gone), left_out))
+
+  prove every at in 0..shown.trailers.size {
+    at == gone - 1 or shown.trailers[at] == left_out.trailers[if at >= gone { at - 1 } else { at }]
+  }
+}
+
+proof fn same_count_flags(
+  flag: Flag,
+  shown: Passage,
+  left_out: Passage,
+  rig: [Registration?],
+  gone: Size,
+) {
+  require 0 < gone < rig.size, rig[gone] is none
+  require left_out.entry == shown.entry, left_out.exit == shown.exit
+
+  claim axles.is_count_flag(flag, shown, rig)
+    == (renumbered(flag, gone) is some(same)
+      and axles.is_count_flag(same, left_out, rig.without(gone)))
+
+  same_compared_count(rig, gone)
+  same_allowance(rig, gone)
+  same_axles_ahead(axles.compared_count(rig), rig, gone)
+}
+
+proof fn same_axle_flags(
+  flag: Flag,
+  shown: Passage,
+  left_out: Passage,
+  rig: [Registration?],
+  tolerance: u32,
+  gone: Size,
+) {
+  require 0 < gone < rig.size, rig[gone] is none
+  require left_out.entry == shown.entry, left_out.exit == shown.exit
+
+  claim axles.is_axle_flag(flag, shown, rig, tolerance)
+    == (renumbered(flag, gone) is some(same)
+      and axles.is_axle_flag(same, left_out, rig.without(gone), tolerance))
+
+  same_compared_count(rig, gone)
+  same_allowance(rig, gone)
+  same_axles_ahead(axles.compared_count(rig), rig, gone)
+  prove axles.is_acceptable(shown.entry.size, rig)
+    == axles.is_acceptable(shown.entry.size, rig.without(gone))
+  prove axles.is_acceptable(shown.exit.size, rig)
+    == axles.is_acceptable(shown.exit.size, rig.without(gone))
+  if axles.vehicle_of(flag) < rig.size { same_axles_ahead(axles.vehicle_of(flag), rig, gone) }
+}
+
+proof fn same_compared_count(rig: [Registration?], gone: Size) {
+  spec compared = axles.compared_count(rig)
+
+  require gone < rig.size, rig[gone] is none
+
+  claim compared != gone
+  claim axles.compared_count(rig.without(gone))
+    == if compared > gone { compared - 1 } else { compared }
+}
+
+proof fn same_allowance(rig: [Registration?], gone: Size) {
+  require gone < rig.size, rig[gone] is none
+
+  claim axles.last_allowance(rig.without(gone)) == axles.last_allowance(rig)
+
+  if gone < rig.size - 1 {
+    same_allowance(rig[..rig.size - 1], gone)
+    prove rig.without(gone)[..rig.size - 2] == rig[..rig.size - 1].without(gone)
+  } else {
+    prove rig.without(gone) == rig[..gone]
+  }
+}
+
+proof fn same_axles_ahead(vehicle: Int, rig: [Registration?], gone: Size) {
+  require gone < rig.size, rig[gone] is none, 0 <= vehicle <= rig.size
+
+  claim axles.axles_ahead_of(if vehicle > gone { vehicle - 1 } else { vehicle }, rig.without(gone))
+    == axles.axles_ahead_of(vehicle, rig)
+
+  if vehicle > gone {
+    prove rig.without(gone)[..vehicle - 1] == rig[..vehicle].without(gone)
+  } else {
+    prove rig.without(gone)[..vehicle] == rig[..vehicle]
   }
 }
 

@@ -110,6 +110,10 @@ pub fn mismatches(
 
   rig = Rig { passage, towing: registration, trailers }
   var flags = rig.plate_flags()
+  prove if compared_count(vehicles) == 0 {
+    flags.has(:not_registered) or flags.has(:registration_unavailable)
+  }
+
   counts = rig.counts() else return flags
   is_entry_compared = counts.accepts(counts.entry)
   is_exit_compared = counts.accepts(counts.exit)
@@ -185,6 +189,16 @@ fn Rig.plate_flags(self) -> List<Flag> {
   for vehicle in 0..@size() {
     invariant every flag: Flag {
       flags.has(flag) == (is_plate_flag(flag, @passage, @vehicles()) and vehicle_of(flag) < vehicle)
+    }
+
+    invariant is_in_order(flags)
+    invariant every flag in flags { stage(flag) == 0 and rank(flag) < 2 * vehicle }
+    invariant every plate, first in first_trailers {
+      first < vehicle and is_first_with(plate, first, @passage)
+    }
+
+    invariant every at in 0..vehicle - 1 {
+      @passage.trailers[at] == @passage.plate or first_trailers.has(@passage.trailers[at])
     }
 
     registration = @registration(vehicle) else continue
