@@ -309,7 +309,6 @@ pub proof fn a_miscount_is_not_held_against_honest_vehicles(
     flag is :axle_count(_) | :axle_count_outside(_)
   }
 
-  flagged_if_due(passage, given, tolerance)
   prove every flag: Flag { not axles.is_axle_flag(flag, passage, rig, tolerance) }
 }
 
@@ -331,9 +330,6 @@ pub proof fn any_difference_is_flagged(passage: Passage, given: [Registration]) 
       prove not flags.has(against(vehicle, :not_registered))
       prove not flags.has(against(vehicle, :registration_unavailable))
     }
-
-    prove axles.compared_count(rig) == rig.size
-    prove has_room_for(passage.entry.size, rig) and has_room_for(passage.exit.size, rig)
 
     prove every vehicle, registration in rig {
       every own, axle in axles.axles_of(registration) {
@@ -472,7 +468,6 @@ pub proof fn a_shared_plate_is_flagged(
 
   // This names the flag.
   spec first = (passage.trailers.find(passage.trailers[later - 1]) else 0) + 1
-  prove first <= earlier and axles.is_first_with(passage.trailers[later - 1], first, passage)
   prove axles.mismatches(passage, towing, tolerance, trailers)
     .has(:trailer(later, :shared_plate(first)))
 }
@@ -502,10 +497,9 @@ pub proof fn the_towing_plate_is_as_good_as_none(
   }
 
   spec rig = rig_from(shown, given)
-  flagged_if_due(shown, given, tolerance)
-  flagged_if_due(left_out, fewer, tolerance)
-  prove rig[trailer] is none
   prove rig_from(left_out, fewer) == rig.without(trailer)
+
+  // Each kind of flag is due for the one rig just when it's due for the other.
   prove every flag: Flag {
     axles.is_due(flag, shown, rig, tolerance)
       == (renumbered(flag, trailer) is some(same)
@@ -537,32 +531,6 @@ proof fn same_plate_flags(
   claim axles.is_plate_flag(flag, shown, rig)
     == (renumbered(flag, gone) is some(same)
       and axles.is_plate_flag(same, left_out, rig.without(gone)))
-
-  if flag is :trailer(number, :shared_plate(first))
-      and 0 < number < rig.size
-      and rig[number] is not none {
-    spec plate = shown.trailers[number - 1]
-    prove left_out.trailers[moved_up(number, gone) - 1] == plate
-    same_first_trailer(plate, first, shown, left_out, gone)
-  }
-}
-
-proof fn same_first_trailer(
-  plate: Text,
-  first: Size,
-  shown: Passage,
-  left_out: Passage,
-  gone: Size,
-) {
-  require 0 < gone <= shown.trailers.size, shown.trailers[gone - 1] != plate
-  require left_out.trailers == shown.trailers.without(gone - 1)
-
-  claim axles.is_first_with(plate, first, shown)
-    == (first != gone and axles.is_first_with(plate, moved_up(first, gone), left_out))
-
-  prove every at in 0..shown.trailers.size {
-    at == gone - 1 or shown.trailers[at] == left_out.trailers[if at >= gone { at - 1 } else { at }]
-  }
 }
 
 proof fn same_count_flags(
@@ -579,7 +547,6 @@ proof fn same_count_flags(
     == (renumbered(flag, gone) is some(same)
       and axles.is_count_flag(same, left_out, rig.without(gone)))
 
-  same_compared_count(rig, gone)
   same_allowance(rig, gone)
   same_axles_ahead(axles.compared_count(rig), rig, gone)
 }
@@ -599,24 +566,9 @@ proof fn same_axle_flags(
     == (renumbered(flag, gone) is some(same)
       and axles.is_axle_flag(same, left_out, rig.without(gone), tolerance))
 
-  same_compared_count(rig, gone)
   same_allowance(rig, gone)
   same_axles_ahead(axles.compared_count(rig), rig, gone)
-  prove axles.is_acceptable(shown.entry.size, rig)
-    == axles.is_acceptable(shown.entry.size, rig.without(gone))
-  prove axles.is_acceptable(shown.exit.size, rig)
-    == axles.is_acceptable(shown.exit.size, rig.without(gone))
   if axles.vehicle_of(flag) < rig.size { same_axles_ahead(axles.vehicle_of(flag), rig, gone) }
-}
-
-proof fn same_compared_count(rig: [Registration?], gone: Size) {
-  spec compared = axles.compared_count(rig)
-
-  require gone < rig.size, rig[gone] is none
-
-  claim compared != gone
-  claim axles.compared_count(rig.without(gone))
-    == if compared > gone { compared - 1 } else { compared }
 }
 
 proof fn same_allowance(rig: [Registration?], gone: Size) {
@@ -624,12 +576,7 @@ proof fn same_allowance(rig: [Registration?], gone: Size) {
 
   claim axles.last_allowance(rig.without(gone)) == axles.last_allowance(rig)
 
-  if gone < rig.size - 1 {
-    same_allowance(rig[..rig.size - 1], gone)
-    prove rig.without(gone)[..rig.size - 2] == rig[..rig.size - 1].without(gone)
-  } else {
-    prove rig.without(gone) == rig[..gone]
-  }
+  if gone < rig.size - 1 { same_allowance(rig[..rig.size - 1], gone) }
 }
 
 proof fn same_axles_ahead(vehicle: Int, rig: [Registration?], gone: Size) {
@@ -637,12 +584,6 @@ proof fn same_axles_ahead(vehicle: Int, rig: [Registration?], gone: Size) {
 
   claim axles.axles_ahead_of(if vehicle > gone { vehicle - 1 } else { vehicle }, rig.without(gone))
     == axles.axles_ahead_of(vehicle, rig)
-
-  if vehicle > gone {
-    prove rig.without(gone)[..vehicle - 1] == rig[..vehicle].without(gone)
-  } else {
-    prove rig.without(gone)[..vehicle] == rig[..vehicle]
-  }
 }
 
 // How a flag reads once a trailer is left off the list. It's none if the flag names that trailer.

@@ -117,10 +117,9 @@ pub fn mismatches(
   counts = rig.counts() else return flags
   is_entry_compared = counts.accepts(counts.entry)
   is_exit_compared = counts.accepts(counts.exit)
-  prove is_entry_compared == is_acceptable(passage.entry.size, vehicles)
-  prove is_exit_compared == is_acceptable(passage.exit.size, vehicles)
   if not (is_entry_compared and is_exit_compared) { flags.push(counts.flag()) }
 
+  // So far, the flags are just those for the plates and the number of axles.
   prove every flag: Flag {
     flags.has(flag)
       == (is_plate_flag(flag, passage, vehicles) or is_count_flag(flag, passage, vehicles))
@@ -239,7 +238,6 @@ fn Rig.counts(self) -> Counts? {
     registration = @registration(vehicle) else continue
     (trailer_axles, trailer_allowance) = registration.details()
       else return Counts { ..counts, most: none }
-    proof axles_add_up(vehicle + 1, @size(), @vehicles())
     counts.least += trailer_axles.size
     counts.most = counts.least + trailer_allowance
   }
