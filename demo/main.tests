@@ -21,3 +21,14 @@ test "the demo prints each passage's verdict and flags" {
       flag: the plate isn't registered
     """
 }
+
+test "no row of the demo's table takes a front axle with no wheels, or two that are too close" {
+  wheels = u8(each(1, 2, 4))
+  var seen = List.filled(each(2..=5), grounded(2700, wheels))
+  expect axles.classify(Passage { plate: "", entry: seen, exit: seen }, tariff) is :classified(_, _)
+
+  (at, odd) = each((0, grounded(0, 0)), (1, grounded(2700, 0)), (1, grounded(499, wheels)))
+  seen[at] = odd
+  expect axles.classify(Passage { plate: "", entry: seen, exit: seen }, tariff)
+    is :review(:no_row_fits(_))
+}
