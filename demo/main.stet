@@ -1,17 +1,34 @@
 // A program that uses the package, on six passages under one gantry.
-import axles { Axle, Passage, RegisteredAxle, Registration, Row }
+import axles { Axle, Bounds, Passage, RegisteredAxle, Registration, Row }
+
+// Every row asks for two real axles in front, so that a faulty reading of them goes to review.
+const real_wheels: List<Bounds> = [:at_least(1), :at_least(1)]
+const real_gap: List<Bounds> = [:at_least(500)]
 
 const tariff: List<Row> = [
-  Row { class: "motorcycle", axles: :exactly(2), most_wheels: :exactly(1) },
-  Row { class: "car", axles: :exactly(2), most_wheels: :exactly(2) },
+  Row {
+    class: "motorcycle",
+    axles: :exactly(2),
+    most_wheels: :exactly(1),
+    wheels: real_wheels,
+    gaps_mm: real_gap,
+  },
+  Row {
+    class: "car",
+    axles: :exactly(2),
+    most_wheels: :exactly(2),
+    wheels: real_wheels,
+    gaps_mm: real_gap,
+  },
   Row {
     class: "car and trailer",
     axles: :between(3, 4),
     most_wheels: :exactly(2),
-    gaps_mm: [:at_most(3200)],
+    wheels: real_wheels,
+    gaps_mm: [:between(500, 3200)],
   },
-  Row { class: "light truck", axles: :exactly(2) },
-  Row { class: "heavy truck", axles: :at_least(3) },
+  Row { class: "light truck", axles: :exactly(2), wheels: real_wheels, gaps_mm: real_gap },
+  Row { class: "heavy truck", axles: :at_least(3), wheels: real_wheels, gaps_mm: real_gap },
 ]
 
 // Stands for a local copy of the vehicle register. README.md shows how to ask a remote one.

@@ -6,9 +6,32 @@ fn up(gap_mm: u32, wheels: u8 = 2) -> Axle { Axle { gap_mm, wheels, is_grounded:
 
 // The README's table.
 const tariff: List<Row> = [
-  Row { class: "car", axles: :exactly(2), most_wheels: :at_most(2) },
-  Row { class: "light truck", axles: :exactly(2) },
-  Row { class: "heavy truck", axles: :at_least(3) },
+  Row {
+    class: "car",
+    axles: :exactly(2),
+    most_wheels: :at_most(2),
+    wheels: [:at_least(1), :at_least(1)],
+    gaps_mm: [:at_least(500)],
+  },
+  Row {
+    class: "car with trailer",
+    axles: :between(3, 4),
+    most_wheels: :at_most(2),
+    wheels: [:at_least(1), :at_least(1)],
+    gaps_mm: [:between(500, 3200)],
+  },
+  Row {
+    class: "light truck",
+    axles: :exactly(2),
+    wheels: [:at_least(1), :at_least(1)],
+    gaps_mm: [:at_least(500)],
+  },
+  Row {
+    class: "heavy truck",
+    axles: :at_least(3),
+    wheels: [:at_least(1), :at_least(1)],
+    gaps_mm: [:at_least(500)],
+  },
 ]
 
 const two_rows_of_cars: List<Row> = [

@@ -3,9 +3,32 @@ import axles { Assessment, Axle, Counts, Passage, Readings, RegisteredAxle, Regi
 
 // The README's table.
 const tariff: List<Row> = [
-  Row { class: "car", axles: :exactly(2), most_wheels: :at_most(2) },
-  Row { class: "light truck", axles: :exactly(2) },
-  Row { class: "heavy truck", axles: :at_least(3) },
+  Row {
+    class: "car",
+    axles: :exactly(2),
+    most_wheels: :at_most(2),
+    wheels: [:at_least(1), :at_least(1)],
+    gaps_mm: [:at_least(500)],
+  },
+  Row {
+    class: "car with trailer",
+    axles: :between(3, 4),
+    most_wheels: :at_most(2),
+    wheels: [:at_least(1), :at_least(1)],
+    gaps_mm: [:between(500, 3200)],
+  },
+  Row {
+    class: "light truck",
+    axles: :exactly(2),
+    wheels: [:at_least(1), :at_least(1)],
+    gaps_mm: [:at_least(500)],
+  },
+  Row {
+    class: "heavy truck",
+    axles: :at_least(3),
+    wheels: [:at_least(1), :at_least(1)],
+    gaps_mm: [:at_least(500)],
+  },
 ]
 
 fn axle(gap_mm: u32, wheels: u8) -> RegisteredAxle { RegisteredAxle { gap_mm, wheels } }
