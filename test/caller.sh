@@ -35,6 +35,11 @@ echo '{"axles": [{"gap_mm": 0, "wheels": 2}]}' >"tmp/register/plates/OK 1"
 echo '{"axles": [{"gap_mm": 0, "wheels": 4}]}' >tmp/register/plates/TWIN
 echo '{"axles": [' >tmp/register/plates/CUT
 echo '{"axles": [], "allowance": 1}' >tmp/register/plates/HITCH
+echo '{"registered": false}' >tmp/register/plates/NEW
+echo '{}' >tmp/register/plates/EMPTY
+echo '{"registered": true}' >tmp/register/plates/YES
+echo '{"axles": [], "alowance": 1}' >tmp/register/plates/TYPO
+echo '{"axles": [{"gap_mm": 0, "wheels": 2, "is_liftabel": true}]}' >tmp/register/plates/DEEP
 
 timeout 60 python3 -u -m http.server -b 127.0.0.1 -d tmp/register 0 >tmp/served 2>&1 &
 register=$!
@@ -51,6 +56,15 @@ NEW: any
 flag: the plate isn't registered
 CUT: any
 flag: the registration couldn't be looked up"
+test "$(tmp/example4 HITCH)" = "HITCH: any"
+
+# Neither a wrong address nor a reply that isn't understood is held against the driver.
+test "$(REGISTER_URL=$REGISTER_URL/wrong tmp/example4 "OK 1")" = "OK 1: any
+flag: the registration couldn't be looked up"
+for plate in ABSENT EMPTY YES TYPO DEEP; do
+  test "$(tmp/example4 $plate)" = "$plate: any
+flag: the registration couldn't be looked up"
+done
 
 # Each of a passage's plates gets its own answer, with its allowance.
 test "$(tmp/example4 "OK 1,TWIN,NEW,CUT" "OK 1,HITCH")" = "OK 1: any
