@@ -1,0 +1,85 @@
+#!/bin/sh
+# Callers copy the README's remote register, so this tries it on each kind of reply. It may only
+# hold against a driver what the register plainly said.
+set -e
+package=$PWD
+work=$(mktemp -d)
+trap 'rm -rf "$work"' EXIT
+cd "$work"
+mkdir src
+cp "$package/package.stet" .
+stet add "$package" toll/axles >/dev/null
+
+awk '
+  /^```/ { if (block ~ /fn ask\(/) printf "%s", block; block = ""; next }
+  { block = block $0 "\n" }' "$package/README.md" >src/main.stet
+
+cat >src/main.tests <<'TESTS'
+fn answer_to(status: Int, body: Str) -> Registration {
+  var http = web.FakeHttp { replies: [web.reply(u16(status), body)] }
+  register = web.Client { site: web.site("https://register.example") }
+  with Http = edit http { ask(register, "AB12") }
+}
+
+const unlisted = `{"registered": false}`
+
+const listed = `{"axles": [{"gap_mm": 0, "wheels": 2}, `
+  + `{"gap_mm": 2700, "wheels": 4, "is_liftable": true}], "allowance": 1}`
+
+test "the register's two answers are believed just when its reply is successful" {
+  status = each(200, 203, 301, 302, 400, 401, 403, 404, 409, 410, 429, 500, 503)
+  (body, meaning) = each<(Text, Registration)>(
+    (unlisted, :not_registered),
+    (
+      listed,
+      :found_with_allowance(
+        [
+          RegisteredAxle { gap_mm: 0, wheels: 2 },
+          RegisteredAxle { gap_mm: 2700, wheels: 4, is_liftable: true },
+        ],
+        1,
+      ),
+    ),
+  )
+
+  expect answer_to(status, body) == if status < 300 { meaning } else { :unavailable }
+}
+
+test "an answer that's cut off, or has a key misspelled or added at any depth, isn't believed" {
+  body = each(unlisted, listed)
+  for at in 0..body.size {
+    expect answer_to(200, body[..at]) == :unavailable
+    if body[at..].starts_with(`":`) {
+      expect answer_to(200, body[..at] + "x" + body[at..]) == :unavailable
+    }
+
+    if body[at] == '}' {
+      expect answer_to(200, body[..at] + `, "note": null` + body[at..]) == :unavailable
+    }
+  }
+}
+
+test "nor is a reply that's neither answer, or both" {
+  body = each(
+    `{}`,
+    `null`,
+    `false`,
+    `[false]`,
+    `[[], 1]`,
+    `<html></html>`,
+    `{"registered": true}`,
+    `{"registered": null}`,
+    `{"registered": "false"}`,
+    `{"registered": true, "registered": false}`,
+    `{"registered": false, "axles": []}`,
+    `{"registered": true, "axles": []}`,
+    `{"allowance": 1}`,
+    `{"axles": null}`,
+    `{"axles": [{"gap_mm": 0}]}`,
+    `{"axles": [], "allowance": -1}`,
+  )
+
+  expect answer_to(200, body) == :unavailable
+}
+TESTS
+stet test --thorough src/main.tests
