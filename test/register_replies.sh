@@ -15,6 +15,8 @@ awk '
   { block = block $0 "\n" }' "$package/README.md" >src/main.stet
 
 cat >src/main.tests <<'TESTS'
+import system { FakeEnv, FakeLog, FakeStdout }
+
 fn answer_to(status: Int, body: Str) -> Registration {
   var http = web.FakeHttp { replies: [web.reply(u16(status), body)] }
   register = web.Client { site: web.site("https://register.example") }
@@ -80,6 +82,20 @@ test "nor is a reply that's neither answer, or both" {
   )
 
   expect answer_to(200, body) == :unavailable
+}
+
+test "showing the towing vehicle's plate on a trailer can't cost it its registration" {
+  car = `{"axles": [{"gap_mm": 0, "wheels": 2}], "allowance": 1}`
+  later = each(web.reply(429), web.reply(200, unlisted), web.reply(200, listed))
+  var http = web.FakeHttp { replies: [web.reply(200, car), later] }, stdout = FakeStdout.new()
+  env = FakeEnv {
+    vars: Map.of_pairs([("REGISTER_URL", "https://register.example")]),
+    arguments: ["CAR,CAR"],
+    trusts_arguments: true,
+  }
+
+  _ = with Http = edit http, Console = edit stdout, Env = take env, Log = FakeLog.new() { main() }
+  expect stdout.out.utf8_lossy() == "CAR: any\n"
 }
 TESTS
 stet test --thorough src/main.tests
