@@ -161,6 +161,23 @@ pub proof fn swapping_the_reports_keeps_the_class(passage: Passage, rows: [Row])
   claim class_in(axles.classify(passage, rows)) == class_in(axles.classify(swapped, rows))
 }
 
+// Wherever a caller gets just the entry's layout, swapping the reports gets them the exit's.
+pub proof fn swapping_the_reports_gives_the_exits_layout(passage: Passage, rows: [Row]) {
+  spec swapped = Passage { ..passage, entry: passage.exit, exit: passage.entry }
+  spec positions = axles.counted_positions(passage.entry, passage.exit)
+
+  claim if layout_in(axles.classify(passage, rows)) is not none {
+    layout_in(axles.classify(swapped, rows)) is some(layout)
+      and axles.is_layout_of(layout, passage.exit, positions)
+  }
+
+  prove axles.counted_positions(passage.exit, passage.entry) == positions
+  if axles.classify(swapped, rows) is :review(:loops_disagree(at_exit, at_entry)) {
+    only_one_layout(at_entry.layout, passage.entry, positions)
+    only_one_layout(at_exit.layout, passage.exit, positions)
+  }
+}
+
 spec fn class_in(verdict: Verdict) -> Text? {
   if verdict is :classified(class, _) { class } else { none }
 }

@@ -23,13 +23,13 @@ for nth in $(seq "$(grep -c '^```stet$' "$package/README.md")"); do
   stet build --dev -o "tmp/example$nth" >/dev/null
 done
 
-# The first three print what the README says.
-for nth in 1 2 3; do
+# The first four print what the README says.
+for nth in 1 2 3 4; do
   readme_block text "$nth" >tmp/expected
   "tmp/example$nth" | diff tmp/expected -
 done
 
-# The fourth asks a real service. Whatever that answers, or if it's down, the class is the same.
+# The fifth asks a real service. Whatever that answers, or if it's down, the class is the same.
 mkdir -p tmp/register/plates
 echo '{"axles": [{"gap_mm": 0, "wheels": 2}]}' >"tmp/register/plates/OK 1"
 echo '{"axles": [{"gap_mm": 0, "wheels": 4}]}' >tmp/register/plates/TWIN
@@ -49,25 +49,25 @@ for _ in $(seq 100); do
   sleep 0.2
 done
 export REGISTER_URL
-test "$(tmp/example4 "OK 1" TWIN NEW CUT)" = "OK 1: any
+test "$(tmp/example5 "OK 1" TWIN NEW CUT)" = "OK 1: any
 TWIN: any
 flag: wheels on axle 1: 2 at the entry, 2 at the exit, 4 registered
 NEW: any
 flag: the plate isn't registered
 CUT: any
 flag: the registration couldn't be looked up"
-test "$(tmp/example4 HITCH)" = "HITCH: any"
+test "$(tmp/example5 HITCH)" = "HITCH: any"
 
 # Neither a wrong address nor a reply that isn't understood is held against the driver.
-test "$(REGISTER_URL=$REGISTER_URL/wrong tmp/example4 "OK 1")" = "OK 1: any
+test "$(REGISTER_URL=$REGISTER_URL/wrong tmp/example5 "OK 1")" = "OK 1: any
 flag: the registration couldn't be looked up"
 for plate in ABSENT EMPTY YES TYPO DEEP; do
-  test "$(tmp/example4 $plate)" = "$plate: any
+  test "$(tmp/example5 $plate)" = "$plate: any
 flag: the registration couldn't be looked up"
 done
 
 # Each of a passage's plates gets its own answer, with its allowance.
-test "$(tmp/example4 "OK 1,TWIN,NEW,CUT" "OK 1,HITCH")" = "OK 1: any
+test "$(tmp/example5 "OK 1,TWIN,NEW,CUT" "OK 1,HITCH")" = "OK 1: any
 flag: trailer 2: the plate isn't registered
 flag: trailer 3: the registration couldn't be looked up
 flag: trailer 1: wheels on axle 2: 2 at the entry, 2 at the exit, 4 registered
@@ -76,14 +76,14 @@ OK 1: any"
 kill $register
 wait $register || true
 trap 'rm -rf "$work"' EXIT
-test "$(tmp/example4 "OK 1")" = "OK 1: any
+test "$(tmp/example5 "OK 1")" = "OK 1: any
 flag: the registration couldn't be looked up"
 
-# The fifth reads a table. It refuses a misspelled key, which would otherwise lose its bound.
+# The sixth reads a table. It refuses a misspelled key, which would otherwise lose its bound.
 readme_block json 1 >table.json
-test "$(tmp/example5)" = "five axles: truck"
+test "$(tmp/example6)" = "five axles: truck"
 readme_block json 1 | sed s/axles/axels/ >table.json
-if tmp/example5 >tmp/printed 2>tmp/refusal; then exit 1; fi
+if tmp/example6 >tmp/printed 2>tmp/refusal; then exit 1; fi
 test ! -s tmp/printed
 grep -q axels tmp/refusal
 

@@ -66,6 +66,18 @@ test "loops that reach one class by different rows agree, and the layout is the 
     == "car: wheels [2, 2], gaps [2990] mm, wheelbase 2990 mm"
 }
 
+test "with the lookup down, a car that the loops measure differently has either one's layout" {
+  passage = Passage { plate: "DOWN", entry: [down(0), down(5400)], exit: [down(0), down(2700)] }
+  assessment = axles.assess(passage, tariff, _ => :unavailable, gap_tolerance_mm: 50)
+  expect assessment.flags == [:registration_unavailable]
+  expect assessment.verdict is :classified("car", layout)
+    and layout.in_metres() == "wheels [2, 2], gaps [5.40] m, wheelbase 5.40 m"
+
+  swapped = Passage { ..passage, entry: passage.exit, exit: passage.entry }
+  expect axles.classify(swapped, tariff) is :classified("car", layout)
+    and layout.in_metres() == "wheels [2, 2], gaps [2.70] m, wheelbase 2.70 m"
+}
+
 test "a class at just one loop goes to review" {
   fitting = [down(0), down(3200)]
   too_long = [down(0), down(3201)]
