@@ -1,7 +1,7 @@
 # Notes
 
 ## Open questions about the spec
-- In metres, may a gap be rounded away from the nearest, so that the gaps add up? The ticket for metres has every length rounded to the nearest, but SPEC.md and rule 2 have the gaps add up to the wheelbase, and some layouts can't have both: gaps of 1005 and 1005 mm would be 1.01 and 1.01 m, with a wheelbase of 2.01 m. For now rule 2 wins, on just those layouts, and that one shows `gaps [1.01, 1.00] m`. Rule 10 still holds.
+None.
 
 ## Rules that must always hold
 1. I'm charged for an axle only if it was on the road at both the entry and the exit, and for every axle that was.
