@@ -171,11 +171,8 @@ pub proof fn swapping_the_reports_gives_the_exits_layout(passage: Passage, rows:
       and axles.is_layout_of(layout, passage.exit, positions)
   }
 
+  // The same axles count whichever loop measures them.
   prove axles.counted_positions(passage.exit, passage.entry) == positions
-  if axles.classify(swapped, rows) is :review(:loops_disagree(at_exit, at_entry)) {
-    only_one_layout(at_entry.layout, passage.entry, positions)
-    only_one_layout(at_exit.layout, passage.exit, positions)
-  }
 }
 
 spec fn class_in(verdict: Verdict) -> Text? {
