@@ -1,4 +1,4 @@
-// Compares the text in metres with a plain reading of the notes.
+// Compares the text in metres with a plain reading of README.md.
 import axles { Axle, Passage, Places }
 
 fn nearest(length_mm: Int, unit_mm: Int) -> Int {
@@ -48,17 +48,17 @@ fn check(seen: [Axle], places: Places) {
 
 fn down(gap_mm: u32) -> Axle { Axle { gap_mm, wheels: 2, is_grounded: true } }
 
-test "every mix of last digits in up to four gaps is rounded as the notes say" {
+test "every mix of last digits in up to four gaps is rounded as the README says" {
   gaps = List.filled_by(each(0..=3), _ => down(u32(each(990..1000))))
   for last in 0..10 { check([down(0)] + gaps + [down(u32(last))], 2) }
 }
 
-test "every pair of remainders is rounded to 1 place as the notes say" {
+test "every pair of remainders is rounded to 1 place as the README says" {
   first = down(u32(each(900..1000)))
   for second in 1300..1400 { check([down(0), first, down(u32(second))], 1) }
 }
 
-test "any report is shown as the notes say" (seen: List<Axle>, places: Places) {
+test "any report is shown as the README says" (seen: List<Axle>, places: Places) {
   check(seen, places)
 }
 
