@@ -1,5 +1,5 @@
-fn down(gap_mm: u32, wheels: u8 = 2) -> Axle { Axle { gap_mm, wheels, is_grounded: true } }
-fn up(gap_mm: u32, wheels: u8 = 2) -> Axle { Axle { gap_mm, wheels, is_grounded: false } }
+import ./proved { Register, ask_register }
+import ./tests/helpers { assessed, down, look_up, passage_of, rig, tariff, up }
 
 test "an axle counts only if it's grounded at both loops" {
   at_entry = each(false, true)
@@ -56,9 +56,6 @@ const rows: List<Row> = [
   Row { class: "truck", axles: :between(2, 4), most_wheels: :at_least(4) },
   Row { class: "heavy truck", axles: :at_least(5) },
 ]
-
-// A passage on which both loops agree.
-fn passage_of(axles: [Axle]) -> Passage { Passage { plate: "AB12", entry: axles, exit: axles } }
 
 fn class_of(axles: [Axle], table_rows: [Row] = rows) -> Text? {
   if classify(passage_of(axles), table_rows) is :classified(class, _) { class } else { none }
@@ -227,14 +224,6 @@ test "a passage that goes to review is still checked against its registration" {
   }
 }
 
-port Register {
-  find(plate: Str) readonly within 1s -> Registration
-}
-
-fn ask_register(plate: Str) -> Registration {
-  if Register.find(plate) is :ok(registration) { registration } else { :unavailable }
-}
-
 test "the lookup can wait for a readonly port, which is asked once for the passage's plate" {
   Register.find.answer_next(:timed_out)
   assessment = assess(passage_of(truck), rows, ask_register)
@@ -263,4 +252,29 @@ test "the lookup is asked once, for the plate as it was given, whatever the verd
     :classified(class, _) => expect class == verdict
     :review(reason) => expect "{reason}".starts_with(verdict)
   }
+}
+
+test "the lookup is asked for each plate in order, even if it's repeated, missing or on a review" {
+  trailers =
+    each(List<Text>(), ["CAR"], ["FAKE", "SEMI", "DOWN"], ["CAR", "CAR", "", " ab-12 Ö\n", ""])
+  passage = Passage { plate: each("CAR", "DOWN"), trailers, entry: rig, exit: rig[..each(4, 5)] }
+  plates = [passage.plate] + trailers
+  for plate in plates { Register.find.answer_next(:ok(look_up(plate))) }
+  assessment = assess(passage, tariff, ask_register, gap_tolerance_mm: 50)
+  expect Register.find.calls.map(call => call.args.plate) == plates
+  expect assessment == assessed(passage)
+}
+
+test "a repeated plate is checked against the answer that it got each time" {
+  for plate in ["TRACTOR", "SEMI", "DOWN", "FAKE"] {
+    Register.find.answer_next(:ok(look_up(plate)))
+  }
+
+  assessment = assess(passage_of(rig, "A", ["B", "B", "B"]), tariff, ask_register)
+  expect assessment.flags == [
+    :trailer(2, :registration_unavailable),
+    :trailer(2, :shared_plate(1)),
+    :trailer(3, :not_registered),
+    :trailer(3, :shared_plate(1)),
+  ]
 }

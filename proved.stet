@@ -31,6 +31,7 @@ fn find_in(register: Map<Text, Registration>, plate: Str) -> Registration {
 }
 
 // Stands for an operator's vehicle register, which may answer differently each time, or not at all.
+// The tests use it too.
 pub port Register {
   find(plate: Str) readonly within 1s -> Registration
 }
@@ -61,7 +62,7 @@ pub fn assess_with_register(passage: Passage, rows: [Row], tolerance: u32) -> As
   axles.assess(passage, rows, ask_register, tolerance)
 }
 
-fn ask_register(plate: Str) -> Registration {
+pub fn ask_register(plate: Str) -> Registration {
   if Register.find(plate) is :ok(registration) { registration } else { :unavailable }
 }
 

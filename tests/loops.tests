@@ -1,68 +1,27 @@
 // Passages on which the two loops report different things.
 import axles { Axle, Loop, LoopReading, Passage, Readings, RegisteredAxle, Row }
-
-fn down(gap_mm: u32, wheels: u8 = 2) -> Axle { Axle { gap_mm, wheels, is_grounded: true } }
-fn up(gap_mm: u32, wheels: u8 = 2) -> Axle { Axle { gap_mm, wheels, is_grounded: false } }
-
-// The README's table.
-const tariff: List<Row> = [
-  Row {
-    class: "car",
-    axles: :exactly(2),
-    most_wheels: :at_most(2),
-    wheels: [:at_least(1), :at_least(1)],
-    gaps_mm: [:at_least(500)],
-  },
-  Row {
-    class: "car with trailer",
-    axles: :between(3, 4),
-    most_wheels: :at_most(2),
-    wheels: [:at_least(1), :at_least(1)],
-    gaps_mm: [:between(500, 3200)],
-  },
-  Row {
-    class: "light truck",
-    axles: :exactly(2),
-    wheels: [:at_least(1), :at_least(1)],
-    gaps_mm: [:at_least(500)],
-  },
-  Row {
-    class: "heavy truck",
-    axles: :at_least(3),
-    wheels: [:at_least(1), :at_least(1)],
-    gaps_mm: [:at_least(500)],
-  },
-]
+import ./helpers { down, passage_with, tariff, up, verdict }
 
 const two_rows_of_cars: List<Row> = [
   Row { class: "car", wheelbase_mm: :at_most(3000) },
   Row { class: "car", wheelbase_mm: :at_most(3200) },
 ]
 
-// The verdict, as the README's example prints it.
-fn verdict(entry: [Axle], exit: [Axle], rows: [Row] = tariff) -> Text {
-  passage = Passage { plate: "AB12", entry, exit }
-  match axles.assess(passage, rows, _ => :not_registered, gap_tolerance_mm: 50).verdict {
-    :classified(class, layout) => "{class}: {layout}"
-    :review(reason) => "for review: {reason}"
-  }
-}
-
 test "a car that either loop reads as a truck goes to review" {
   car = [down(0), down(2700)]
   misread = [down(0), down(2700, 4)]
-  expect verdict(misread, car)
+  expect verdict(passage_with(misread, car))
     == "for review: the loops disagree: "
       + "light truck at the entry (wheels [2, 4], gaps [2700] mm, wheelbase 2700 mm), "
       + "car at the exit (wheels [2, 2], gaps [2700] mm, wheelbase 2700 mm)"
-  expect verdict(car, misread)
+  expect verdict(passage_with(car, misread))
     == "for review: the loops disagree: "
       + "car at the entry (wheels [2, 2], gaps [2700] mm, wheelbase 2700 mm), "
       + "light truck at the exit (wheels [2, 4], gaps [2700] mm, wheelbase 2700 mm)"
 }
 
 test "loops that reach one class by different rows agree, and the layout is the entry's" {
-  expect verdict([down(0), down(2990)], [down(0), down(3010)], two_rows_of_cars)
+  expect verdict(passage_with([down(0), down(2990)], [down(0), down(3010)]), two_rows_of_cars)
     == "car: wheels [2, 2], gaps [2990] mm, wheelbase 2990 mm"
 }
 
@@ -81,18 +40,18 @@ test "with the lookup down, a car that the loops measure differently has either 
 test "a class at just one loop goes to review" {
   fitting = [down(0), down(3200)]
   too_long = [down(0), down(3201)]
-  expect verdict(too_long, fitting, two_rows_of_cars)
+  expect verdict(passage_with(too_long, fitting), two_rows_of_cars)
     == "for review: the loops disagree: "
       + "no class at the entry (wheels [2, 2], gaps [3201] mm, wheelbase 3201 mm), "
       + "car at the exit (wheels [2, 2], gaps [3200] mm, wheelbase 3200 mm)"
-  expect verdict(fitting, too_long, two_rows_of_cars)
+  expect verdict(passage_with(fitting, too_long), two_rows_of_cars)
     == "for review: the loops disagree: "
       + "car at the entry (wheels [2, 2], gaps [3200] mm, wheelbase 3200 mm), "
       + "no class at the exit (wheels [2, 2], gaps [3201] mm, wheelbase 3201 mm)"
 }
 
 test "with a class at neither loop, no row fits the entry's layout" {
-  expect verdict([down(0), down(3300)], [down(0), down(3400)], two_rows_of_cars)
+  expect verdict(passage_with([down(0), down(3300)], [down(0), down(3400)]), two_rows_of_cars)
     == "for review: no row of the table fits wheels [2, 2], gaps [3300] mm, wheelbase 3300 mm"
 }
 
@@ -100,7 +59,7 @@ test "each loop's gaps span a lifted axle, and the tolerance doesn't excuse a mi
   rows = [Row { class: "short", wheelbase_mm: :at_most(5250) }, Row { class: "long" }]
   entry = [down(0), up(3900), down(1350, 4)]
   exit = [down(0), down(3900, 4), down(1351, 4)]
-  expect verdict(entry, exit, rows)
+  expect verdict(passage_with(entry, exit), rows)
     == "for review: the loops disagree: "
       + "short at the entry (wheels [2, 4], gaps [5250] mm, wheelbase 5250 mm), "
       + "long at the exit (wheels [2, 4], gaps [5251] mm, wheelbase 5251 mm)"
@@ -115,15 +74,15 @@ test "a caller gets both layouts, each with its class or none" {
 }
 
 test "the loops needn't agree on an axle that doesn't count" {
-  expect verdict([down(0), up(1400), down(1300)], [down(0), down(1400, 4), down(1300)])
-    == "car: wheels [2, 2], gaps [2700] mm, wheelbase 2700 mm"
+  expect verdict(
+    passage_with([down(0), up(1400), down(1300)], [down(0), down(1400, 4), down(1300)])
+  ) == "car: wheels [2, 2], gaps [2700] mm, wheelbase 2700 mm"
 }
 
 // The flags, in words, for a plate whose registration lists these axles.
-fn flags(entry: [Axle], exit: [Axle], registered: [RegisteredAxle]) -> List<Text> {
-  passage = Passage { plate: "AB12", entry, exit }
+fn flags_against(entry: [Axle], exit: [Axle], registered: [RegisteredAxle]) -> List<Text> {
   axles
-    .assess(passage, tariff, _ => :found(registered), gap_tolerance_mm: 50).flags
+    .assess(passage_with(entry, exit), tariff, _ => :found(registered), gap_tolerance_mm: 50).flags
     .map(flag => "{flag}")
 }
 
@@ -141,8 +100,9 @@ const registered_truck: List<RegisteredAxle> = [
 test "the exit's miscount doesn't hide a borrowed plate" {
   entry = [down(0), down(4500, 4)]
   exit = [down(0), down(4500, 4), down(900)]
-  expect verdict(entry, exit) == "for review: axle counts differ: 2 at the entry, 3 at the exit"
-  expect flags(entry, exit, registered_car) == [
+  expect verdict(passage_with(entry, exit))
+    == "for review: axle counts differ: 2 at the entry, 3 at the exit"
+  expect flags_against(entry, exit, registered_car) == [
     "number of axles: 2 at the entry, 3 at the exit, 2 registered",
     "gap before axle 2, in mm: 4500 at the entry, 2700 registered",
     "wheels on axle 2: 4 at the entry, 2 registered",
@@ -150,15 +110,16 @@ test "the exit's miscount doesn't hide a borrowed plate" {
 }
 
 test "an honest car that one loop miscounts is flagged for the number alone" {
-  expect flags([down(0), down(2700)], [down(0), down(4500, 4), down(900)], registered_car)
+  expect flags_against([down(0), down(2700)], [down(0), down(4500, 4), down(900)], registered_car)
     == ["number of axles: 2 at the entry, 3 at the exit, 2 registered"]
 }
 
 test "after the entry's miscount, the exit is compared with the usual tolerance and order" {
   entry = [down(0), down(5250, 4)]
   exit = [down(0), up(3950), down(1401)]
-  expect verdict(entry, exit) == "for review: axle counts differ: 2 at the entry, 3 at the exit"
-  expect flags(entry, exit, registered_truck) == [
+  expect verdict(passage_with(entry, exit))
+    == "for review: axle counts differ: 2 at the entry, 3 at the exit"
+  expect flags_against(entry, exit, registered_truck) == [
     "number of axles: 2 at the entry, 3 at the exit, 3 registered",
     "axle 2 was lifted, but isn't registered as liftable",
     "gap before axle 3, in mm: 1401 at the exit, 1350 registered",
@@ -179,14 +140,15 @@ test "the flags for one loop tell the caller which it was" {
 
 test "one loop's front gap and liftable axle aren't flagged, nor is what the other saw lifted" {
   registered = [registered_car[0], RegisteredAxle { ..registered_car[1], is_liftable: true }]
-  expect flags([down(25_000), up(2700)], [up(0)], registered)
+  expect flags_against([down(25_000), up(2700)], [up(0)], registered)
     == ["number of axles: 2 at the entry, 1 at the exit, 2 registered"]
 }
 
 test "if neither loop has the registered number of axles, that's the only flag" {
   entry = [down(0), down(4500, 4), down(1300, 4)]
   exit = [down(0), down(4500, 4), down(1300, 4), down(900, 4)]
-  expect verdict(entry, exit) == "for review: axle counts differ: 3 at the entry, 4 at the exit"
-  expect flags(entry, exit, registered_car)
+  expect verdict(passage_with(entry, exit))
+    == "for review: axle counts differ: 3 at the entry, 4 at the exit"
+  expect flags_against(entry, exit, registered_car)
     == ["number of axles: 3 at the entry, 4 at the exit, 2 registered"]
 }

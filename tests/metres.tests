@@ -1,22 +1,11 @@
 // A layout as a driver reads it, in metres.
-import axles { Axle, Layout, Passage, Places, Row, Verdict }
-
-// A loop's report. The gaps are from the second axle on, and a lifted axle is numbered from 1.
-fn report(wheels: [u8], gaps_mm: [u32], lifted: Int? = none) -> List<Axle> {
-  List.filled_by(wheels.size, at => Axle {
-    gap_mm: if at == 0 { 0 } else { gaps_mm[at - 1] },
-    wheels: wheels[at],
-    is_grounded: lifted != at + 1,
-  })
-}
-
-fn classify(entry: [Axle], exit: [Axle], rows: [Row]) -> Verdict {
-  axles.classify(Passage { plate: "AB12", entry, exit }, rows)
-}
+import axles { Layout, Places, Row }
+import ./helpers { passage_of, passage_with, report }
 
 fn layout_of(wheels: [u8], gaps_mm: [u32], lifted: Int? = none) -> Layout {
   seen = report(wheels, gaps_mm, lifted)
-  :classified(_, layout) = classify(seen, seen, [Row { class: "any" }]) else panic("the row fits")
+  :classified(_, layout) =
+    axles.classify(passage_of(seen), [Row { class: "any" }]) else panic("the row fits")
   layout
 }
 
@@ -56,7 +45,7 @@ test "a length has all of its places, and a digit before the point" {
 
 test "a review's layout can be shown, even with one axle" {
   seen = report([2], [])
-  :review(:no_row_fits(layout)) = classify(seen, seen, []) else panic("no row fits")
+  :review(:no_row_fits(layout)) = axles.classify(passage_of(seen), []) else panic("no row fits")
   expect layout.in_metres() == "wheels [2], gaps [] m, wheelbase 0.00 m"
 }
 
@@ -67,14 +56,15 @@ const by_length: List<Row> = [
 
 test "the class goes by the measured millimetres" {
   seen = report([2, 2], [3002])
-  :classified(class, layout) = classify(seen, seen, by_length) else panic("a row fits")
+  :classified(class, layout) = axles.classify(passage_of(seen), by_length) else panic("a row fits")
   expect class == "long"
   expect layout.in_metres() == "wheels [2, 2], gaps [3.00] m, wheelbase 3.00 m"
 }
 
 test "loops that disagree each have their own layout" {
+  passage = passage_with(report([2, 2], [2994]), report([2, 2], [3006]))
   :review(:loops_disagree(entry, exit)) =
-    classify(report([2, 2], [2994]), report([2, 2], [3006]), by_length) else panic("they disagree")
+    axles.classify(passage, by_length) else panic("they disagree")
   expect entry.layout.in_metres() == "wheels [2, 2], gaps [2.99] m, wheelbase 2.99 m"
   expect exit.layout.in_metres() == "wheels [2, 2], gaps [3.01] m, wheelbase 3.01 m"
 }

@@ -1,5 +1,6 @@
 // Compares the text in metres with a plain reading of README.md.
-import axles { Axle, Passage, Places }
+import axles { Axle, Places }
+import ./helpers { down, passage_of }
 
 fn nearest(length_mm: Int, unit_mm: Int) -> Int {
   length_mm.mul_div(1, unit_mm, :half_up) else panic("it's no longer than before")
@@ -29,10 +30,7 @@ fn written(units: Int, places: Places) -> Text {
 // Checks what's shown for a report that both loops made.
 fn check(seen: [Axle], places: Places) {
   counted = List.filled_by(seen.size, at => at).filter(at => seen[at].is_grounded)
-  :review(:no_row_fits(layout)) = axles.classify(
-    Passage { plate: "", entry: seen, exit: seen },
-    [],
-  ) else {
+  :review(:no_row_fits(layout)) = axles.classify(passage_of(seen, ""), []) else {
     expect counted.is_empty()
     return
   }
@@ -45,8 +43,6 @@ fn check(seen: [Axle], places: Places) {
   wheelbase = written(nearest(gaps_mm.sum(), unit_mm), places)
   expect layout.in_metres(places) == "wheels [{wheels}], gaps [{gaps}] m, wheelbase {wheelbase} m"
 }
-
-fn down(gap_mm: u32) -> Axle { Axle { gap_mm, wheels: 2, is_grounded: true } }
 
 test "every mix of last digits in up to four gaps is rounded as the README says" {
   gaps = List.filled_by(each(0..=3), _ => down(u32(each(990..1000))))

@@ -1,5 +1,6 @@
 // Compares the package with a plain reading of the spec, on every small vehicle.
-import axles { Axle, Passage, Row }
+import axles { Axle, Row }
+import ./helpers { in_words, passage_with }
 
 // Where an axle was on the road.
 type Contact = both | entry_only | exit_only | neither
@@ -26,7 +27,7 @@ test "the layout is that of the counted axles, measured from the front of the ve
   }
 
   rows = List.filled_by(6, count => Row { class: "{count} axles", axles: :exactly(count) })
-  match axles.classify(Passage { plate: "AB12", entry, exit }, rows) {
+  match axles.classify(passage_with(entry, exit), rows) {
     :classified(class, layout) => {
       expect class == "{wheels.size} axles" and layout.wheels == wheels
       expect layout.gaps_mm == List.filled_by(offsets.size - 1, at => offsets[at + 1] - offsets[at])
@@ -37,7 +38,7 @@ test "the layout is that of the counted axles, measured from the front of the ve
 }
 
 // A table with a hole in it, and with two rows for one class.
-const tariff: List<Row> = [
+const patchy_table: List<Row> = [
   Row { class: "car", most_wheels: :at_most(2), wheelbase_mm: :at_most(1000) },
   Row { class: "car", most_wheels: :at_most(2), wheelbase_mm: :at_most(2000) },
   Row { class: "truck", most_wheels: :at_least(4) },
@@ -64,15 +65,11 @@ test "the verdict comes from both loops' readings of the counted axles" {
   size = each(1..=3)
   entry = List.filled_by(size, _ => any_axle())
   exit = List.filled_by(size, _ => any_axle())
-  verdict = match axles.classify(Passage { plate: "AB12", entry, exit }, tariff) {
-    :classified(class, layout) => "{class}: {layout}"
-    :review(reason) => "{reason}"
-  }
-
+  verdict = in_words(axles.classify(passage_with(entry, exit), patchy_table))
   counted =
     List.filled_by(size, at => at).filter(at => entry[at].is_grounded and exit[at].is_grounded)
   if counted.is_empty() {
-    expect verdict == "no axle was grounded at both the entry and the exit"
+    expect verdict == "for review: no axle was grounded at both the entry and the exit"
     return
   }
 
@@ -80,9 +77,10 @@ test "the verdict comes from both loops' readings of the counted axles" {
   (exit_class, exit_layout) = read_off(exit, counted)
   expect verdict
     == if class != exit_class {
-      "the loops disagree: {class} at the entry ({layout}), {exit_class} at the exit ({exit_layout})"
+      "for review: the loops disagree: "
+        + "{class} at the entry ({layout}), {exit_class} at the exit ({exit_layout})"
     } else if class == "no class" {
-      "no row of the table fits {layout}"
+      "for review: no row of the table fits {layout}"
     } else {
       "{class}: {layout}"
     }

@@ -1,82 +1,9 @@
 // Vehicles that tow.
-import axles { Assessment, Axle, Counts, Passage, Readings, RegisteredAxle, Registration, Row }
-
-// The README's table.
-const tariff: List<Row> = [
-  Row {
-    class: "car",
-    axles: :exactly(2),
-    most_wheels: :at_most(2),
-    wheels: [:at_least(1), :at_least(1)],
-    gaps_mm: [:at_least(500)],
-  },
-  Row {
-    class: "car with trailer",
-    axles: :between(3, 4),
-    most_wheels: :at_most(2),
-    wheels: [:at_least(1), :at_least(1)],
-    gaps_mm: [:between(500, 3200)],
-  },
-  Row {
-    class: "light truck",
-    axles: :exactly(2),
-    wheels: [:at_least(1), :at_least(1)],
-    gaps_mm: [:at_least(500)],
-  },
-  Row {
-    class: "heavy truck",
-    axles: :at_least(3),
-    wheels: [:at_least(1), :at_least(1)],
-    gaps_mm: [:at_least(500)],
-  },
-]
-
-fn axle(gap_mm: u32, wheels: u8) -> RegisteredAxle { RegisteredAxle { gap_mm, wheels } }
-
-fn look_up(plate: Str) -> Registration {
-  match plate {
-    "CAR" => :found_with_allowance([axle(0, 2), axle(2700, 2)], 2)
-    "TRACTOR" => :found([axle(0, 2), axle(3700, 4)])
-    "SEMI" =>
-      :found([RegisteredAxle { ..axle(0, 2), is_liftable: true }, axle(1310, 2), axle(1310, 2)])
-    "DRAWBAR" => :found_with_allowance([axle(0, 4), axle(4800, 4)], 1)
-    "our dolly" => :found([axle(0, 4)])
-    "DOWN" => :unavailable
-    else => :not_registered
-  }
-}
-
-// A loop's report. The gaps are from the second axle on, and a lifted axle is numbered from 1.
-fn report(wheels: [u8], gaps_mm: [u32], lifted: Int? = none) -> List<Axle> {
-  List.filled_by(wheels.size, at => Axle {
-    gap_mm: if at == 0 { 0 } else { gaps_mm[at - 1] },
-    wheels: wheels[at],
-    is_grounded: lifted != at + 1,
-  })
-}
-
-const rig = report([2, 4, 2, 2, 2], [3700, 5600, 1310, 1310])
+import axles { Counts, Passage, Readings, RegisteredAxle, Registration }
+import ./helpers { assessed, flags, listed, look_up, passage_of, report, rig, verdict }
 
 const rig_verdict =
   "heavy truck: wheels [2, 4, 2, 2, 2], gaps [3700, 5600, 1310, 1310] mm, wheelbase 11920 mm"
-
-// A passage on which both loops report alike.
-fn passage_of(seen: [Axle], plate: Str, trailers: [Text] = []) -> Passage {
-  Passage { plate, entry: seen, exit: seen, trailers }
-}
-
-fn assess(passage: Passage) -> Assessment {
-  axles.assess(passage, tariff, look_up, gap_tolerance_mm: 50)
-}
-
-fn verdict(passage: Passage) -> Text {
-  match assess(passage).verdict {
-    :classified(class, layout) => "{class}: {layout}"
-    :review(reason) => "for review: {reason}"
-  }
-}
-
-fn flags(passage: Passage) -> List<Text> { assess(passage).flags.map(flag => "{flag}") }
 
 test "a semi with no trailer's plate is flagged for more axles than its plate allows" {
   (plate, flag) = each(
@@ -121,19 +48,19 @@ test "the one loop that's within the allowance is compared alone, but not its to
 }
 
 test "a caller can read the limits on the number of axles" {
-  expect assess(passage_of(rig, "CAR")).flags
+  expect assessed(passage_of(rig, "CAR")).flags
     == [:axle_count_outside(Counts { entry: 5, exit: 5, least: 2, most: 4 })]
 }
 
 test "an allowance of 0 is the same as none" {
-  registered: List<RegisteredAxle> = [axle(0, 2), axle(3700, 4)]
+  registered: List<RegisteredAxle> = [listed(0, 2), listed(3700, 4)]
   passage = passage_of(rig[..each(1..=3)], "")
   expect axles.mismatches(passage, :found_with_allowance(registered, 0))
     == axles.mismatches(passage, :found(registered))
 }
 
 test "the largest allowance doesn't overflow" {
-  registration = Registration.found_with_allowance([axle(0, 2), axle(3700, 4)], 1 << 56)
+  registration = Registration.found_with_allowance([listed(0, 2), listed(3700, 4)], 1 << 56)
   expect axles.mismatches(passage_of(rig, ""), registration) == []
   expect axles.mismatches(passage_of([], ""), registration)
     == [:axle_count_outside(Counts { entry: 0, exit: 0, least: 2, most: (1 << 56) + 2 })]
@@ -169,7 +96,7 @@ test "each trailer's mismatches name it, and number the axles through the whole 
     "trailer 1: axle 4 was lifted, but isn't registered as liftable",
     "trailer 2: wheels on axle 7: 2 at the entry, 2 at the exit, 4 registered",
   ]
-  expect assess(passage).flags[1..] == [
+  expect assessed(passage).flags[1..] == [
     :trailer(1, :lifted(3)),
     :trailer(2, :wheels(6, Readings { entry: 2, exit: 2, registered: 4 })),
   ]
@@ -220,7 +147,7 @@ test "a loop needs at least the axles that are ahead of a missing registration" 
     "number of axles: 4 at the entry, 5 at the exit, at least 5 expected",
     "trailer 1: wheels on axle 4: 4 at the exit, 2 registered",
   ]
-  expect assess(passage).flags[1]
+  expect assessed(passage).flags[1]
     == :axle_count_outside(Counts { entry: 4, exit: 5, least: 5, most: none })
 }
 
@@ -248,39 +175,6 @@ test "a trailer that's given no registration couldn't be looked up, and spare on
 
   spare = look_up(each("DRAWBAR", "FAKE", "DOWN"))
   expect axles.mismatches(passage, tractor, trailers: [look_up("SEMI"), spare]) == []
-}
-
-port Register {
-  find(plate: Str) readonly within 1s -> Registration
-}
-
-fn ask_register(plate: Str) -> Registration {
-  if Register.find(plate) is :ok(registration) { registration } else { :unavailable }
-}
-
-test "the lookup is asked for each plate in order, even if it's repeated, missing or on a review" {
-  trailers =
-    each(List<Text>(), ["CAR"], ["FAKE", "SEMI", "DOWN"], ["CAR", "CAR", "", " ab-12 Ö\n", ""])
-  passage = Passage { plate: each("CAR", "DOWN"), trailers, entry: rig, exit: rig[..each(4, 5)] }
-  plates = [passage.plate] + trailers
-  for plate in plates { Register.find.answer_next(:ok(look_up(plate))) }
-  assessment = axles.assess(passage, tariff, ask_register, gap_tolerance_mm: 50)
-  expect Register.find.calls.map(call => call.args.plate) == plates
-  expect assessment == assess(passage)
-}
-
-test "a repeated plate is checked against the answer that it got each time" {
-  for plate in ["TRACTOR", "SEMI", "DOWN", "FAKE"] {
-    Register.find.answer_next(:ok(look_up(plate)))
-  }
-
-  assessment = axles.assess(passage_of(rig, "A", ["B", "B", "B"]), tariff, ask_register)
-  expect assessment.flags == [
-    :trailer(2, :registration_unavailable),
-    :trailer(2, :shared_plate(1)),
-    :trailer(3, :not_registered),
-    :trailer(3, :shared_plate(1)),
-  ]
 }
 
 test "a caravan that shows its car's plate isn't flagged, whatever registration it's given" {

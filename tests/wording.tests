@@ -1,5 +1,6 @@
 // What a person reads for each flag and each reason for a review.
-import axles { Axle, Counts, Flag, LoopReading, Passage, Readings, ReviewReason }
+import axles { Counts, Flag, LoopReading, Readings, ReviewReason }
+import ./helpers { down, passage_of }
 
 test "each flag has its own words, and numbers the axles from 1" {
   readings = Readings { entry: 4, exit: 6, registered: 2 }
@@ -49,9 +50,8 @@ test "a review says what each loop counted, or that no axle counts" {
 
 // The reason for reviewing a vehicle with these gaps and wheels, when the table is empty.
 fn unfit_reason(readings: [(u32, u8)]) -> Text {
-  seen = readings.map(((gap_mm, wheels)) => Axle { gap_mm, wheels, is_grounded: true })
-  :review(reason) = axles.classify(Passage { plate: "AB12", entry: seen, exit: seen }, [])
-    else panic("it has a class")
+  seen = readings.map(((gap_mm, wheels)) => down(gap_mm, wheels))
+  :review(reason) = axles.classify(passage_of(seen), []) else panic("it has a class")
   "{reason}"
 }
 
