@@ -90,6 +90,11 @@ test "of gaps that are as close to a half, the front ones go up" {
     == "wheels [2, 2, 2, 2, 2], gaps [1.01, 1.01, 1.00, 1.00] m, wheelbase 4.02 m"
 }
 
+test "a gap that's exact takes no part in a tie" {
+  expect layout_of([2, 2, 2, 2, 2], [1050, 0, 1050, 1050]).in_metres(1)
+    == "wheels [2, 2, 2, 2, 2], gaps [1.1, 0.0, 1.1, 1.0] m, wheelbase 3.2 m"
+}
+
 test "gaps that add up when rounded to the nearest are left so" {
   expect layout_of([2, 2, 2, 2], [1004, 1004, 1005]).in_metres()
     == "wheels [2, 2, 2, 2], gaps [1.00, 1.00, 1.01] m, wheelbase 3.01 m"
