@@ -1,0 +1,271 @@
+// Compares a passage with the registrations of the towing vehicle and its trailers.
+
+part of axles
+
+// Lists the plates whose registrations weren't found or that trailers share, an unacceptable number
+// of axles, and then each way in which either loop's report differs from the registrations, front
+// first. A gap may be off by up to gap_tolerance_mm.
+//
+// `trailers` has the registrations of the passage's trailers, in order. A trailer that's given none
+// couldn't be looked up, and spare ones are ignored. So is whatever is given for a trailer with the
+// towing vehicle's plate, which counts as having no plate.
+pub fn mismatches(
+  passage: Passage,
+  registration: Registration,
+  gap_tolerance_mm: u32 = 0,
+  trailers: [Registration] = [],
+) -> List<Flag> {
+  spec vehicles = rig_of(passage, registration, trailers)
+
+  claim every flag: Flag {
+    result.has(flag) == is_due(flag, passage, vehicles, gap_tolerance_mm)
+  }
+
+  claim is_in_order(result)
+  claim if result.is_empty() {
+    is_acceptable(passage.entry.size, vehicles) and is_acceptable(passage.exit.size, vehicles)
+  }
+
+  rig = Rig { passage, towing: registration, trailers }
+  var flags = rig.plate_flags()
+  prove if compared_count(vehicles) == 0 {
+    flags.has(:not_registered) or flags.has(:registration_unavailable)
+  }
+
+  counts = rig.counts() else return flags
+  is_entry_compared = counts.accepts(counts.entry)
+  is_exit_compared = counts.accepts(counts.exit)
+  if not (is_entry_compared and is_exit_compared) { flags.push(counts.flag()) }
+
+  // So far, the flags are just those for the plates and the number of axles.
+  prove every flag: Flag {
+    flags.has(flag)
+      == (is_plate_flag(flag, passage, vehicles) or is_count_flag(flag, passage, vehicles))
+  }
+
+  // Nothing says which axle is which in a report with an unacceptable number of them, or behind a
+  // vehicle whose registration wasn't found.
+  var first = 0
+  for number in 0..rig.size() {
+    invariant number <= compared_count(vehicles) and first == axles_ahead_of(number, vehicles)
+    invariant every flag: Flag {
+      flags.has(flag)
+        == (is_due(flag, passage, vehicles, gap_tolerance_mm)
+          and (stage(flag) < 2 or vehicle_of(flag) < number))
+    }
+
+    invariant is_in_order(flags) and stop_short_of(first, flags)
+
+    prove rig.registration(number) == vehicles[number]
+    answer = rig.registration(number) else continue
+    (axles, _) = answer.details() else break
+
+    prove number < compared_count(vehicles) and axles == axles_of(vehicles[number])
+    proof axles_add_up(number + 1, compared_count(vehicles), vehicles)
+    vehicle = Vehicle { number, first, axles }
+    if is_entry_compared and is_exit_compared {
+      vehicle.compare(passage.entry, passage.exit, gap_tolerance_mm, edit flags)
+    } else if is_entry_compared {
+      vehicle.compare_loop(:entry, passage.entry, gap_tolerance_mm, edit flags)
+    } else if is_exit_compared {
+      vehicle.compare_loop(:exit, passage.exit, gap_tolerance_mm, edit flags)
+    }
+
+    first += axles.size
+  }
+
+  flags
+}
+
+fn Rig.plate_flags(self) -> List<Flag> {
+  claim every flag: Flag {
+    result.has(flag) == is_plate_flag(flag, @passage, @vehicles())
+  }
+
+  claim is_in_order(result)
+
+  var flags = List<Flag>(), first_trailers = Map<Str, Size>()
+  for vehicle in 0..@size() {
+    invariant every flag: Flag {
+      flags.has(flag) == (is_plate_flag(flag, @passage, @vehicles()) and vehicle_of(flag) < vehicle)
+    }
+
+    invariant is_in_order(flags)
+    invariant every flag in flags { stage(flag) == 0 and rank(flag) < 2 * vehicle }
+    invariant every plate, first in first_trailers {
+      first < vehicle and is_first_with(plate, first, @passage)
+    }
+
+    invariant every at in 0..vehicle - 1 {
+      @passage.trailers[at] == @passage.plate or first_trailers.has(@passage.trailers[at])
+    }
+
+    registration = @registration(vehicle) else continue
+    match registration {
+      :not_registered => flags.push(against(vehicle, :not_registered))
+      :unavailable => flags.push(against(vehicle, :registration_unavailable))
+      :found(_) | :found_with_allowance(_, _) => {}
+    }
+
+    if vehicle > 0 {
+      first = first_trailers.get_or_insert(@passage.trailers[vehicle - 1], vehicle)
+      if first != vehicle { flags.push(:trailer(vehicle, :shared_plate(first))) }
+    }
+  }
+
+  flags
+}
+
+// Returns none if the towing vehicle's registration wasn't found, since nothing is then compared.
+fn Rig.counts(self) -> Counts? {
+  claim (result is none) == (compared_count(@vehicles()) == 0)
+  claim if result is some(found) { are_counts_of(found, @passage, @vehicles()) }
+
+  (axles, allowance) = try @towing.details()
+  var counts = Counts {
+    entry: @passage.entry.size,
+    exit: @passage.exit.size,
+    least: axles.size,
+    most: axles.size + allowance,
+  }
+
+  for vehicle in 1..@size() {
+    invariant vehicle <= compared_count(@vehicles())
+    invariant counts.least == axles_ahead_of(vehicle, @vehicles())
+    invariant counts.most is some(most)
+      and most == counts.least + last_allowance(@vehicles()[..vehicle])
+
+    registration = @registration(vehicle) else continue
+    (trailer_axles, trailer_allowance) = registration.details()
+      else return Counts { ..counts, most: none }
+    counts.least += trailer_axles.size
+    counts.most = counts.least + trailer_allowance
+  }
+
+  counts
+}
+
+fn against(vehicle: Size, take flag: Flag) -> Flag {
+  if vehicle == 0 { flag } else { :trailer(vehicle, flag) }
+}
+
+fn Counts.accepts(self, count: Size) -> Bool {
+  @least <= count and not (@most is some(most) and count > most)
+}
+
+fn Counts.flag(self) -> Flag {
+  if @most != @least { return :axle_count_outside(self) }
+  :axle_count(Readings { entry: @entry, exit: @exit, registered: @least })
+}
+
+// A vehicle that's compared. Its front axle is at `first` in the loops' reports.
+type Vehicle { number: Size, first: Size, axles: [RegisteredAxle] }
+
+// Compares both loops' reports with the registration, axle by axle.
+fn Vehicle.compare(
+  self,
+  entry: [Axle],
+  exit: [Axle],
+  gap_tolerance_mm: u32,
+  edit flags: List<Flag>,
+) {
+  proved require @first + @axles.size <= min(entry.size, exit.size)
+  proved require is_in_order(flags) and stop_short_of(@first, flags)
+  claim every flag: Flag {
+    flags.has(flag)
+      == ((old flags).has(flag)
+        or (is_against(@number, flag)
+          and is_mismatch(without_trailer(flag), entry, exit, @first, @axles, gap_tolerance_mm)))
+  }
+
+  claim is_in_order(flags) and stop_short_of(@first + @axles.size, flags)
+
+  for own, axle in @axles {
+    invariant every flag: Flag {
+      flags.has(flag)
+        == ((old flags).has(flag)
+          or (is_against(@number, flag)
+            and is_mismatch(without_trailer(flag), entry, exit, @first, @axles, gap_tolerance_mm)
+            and rank(flag) < 3 * (@first + own)))
+    }
+
+    // The flags so far are for earlier axles, so this axle's belong after them.
+    invariant is_in_order(flags) and stop_short_of(@first + own, flags)
+
+    at = @first + own
+    gaps = Readings { entry: entry[at].gap_mm, exit: exit[at].gap_mm, registered: axle.gap_mm }
+    if own > 0 and gaps.differ_by_more_than(gap_tolerance_mm) {
+      flags.push(against(@number, :gap(at, gaps)))
+    }
+
+    wheels = Readings { entry: entry[at].wheels, exit: exit[at].wheels, registered: axle.wheels }
+    if wheels.differ_by_more_than(0) { flags.push(against(@number, :wheels(at, wheels))) }
+
+    is_lifted = not entry[at].is_grounded or not exit[at].is_grounded
+    if is_lifted and not axle.is_liftable { flags.push(against(@number, :lifted(at))) }
+  }
+}
+
+// Compares one loop's report with the registration, axle by axle.
+fn Vehicle.compare_loop(
+  self,
+  source: Loop,
+  seen: [Axle],
+  gap_tolerance_mm: u32,
+  edit flags: List<Flag>,
+) {
+  proved require @first + @axles.size <= seen.size
+  proved require is_in_order(flags) and stop_short_of(@first, flags)
+  claim every flag: Flag {
+    flags.has(flag)
+      == ((old flags).has(flag)
+        or (is_against(@number, flag)
+          and is_loop_mismatch(
+            without_trailer(flag),
+            source,
+            seen,
+            @first,
+            @axles,
+            gap_tolerance_mm,
+          )))
+  }
+
+  claim is_in_order(flags) and stop_short_of(@first + @axles.size, flags)
+
+  for own, axle in @axles {
+    invariant every flag: Flag {
+      flags.has(flag)
+        == ((old flags).has(flag)
+          or (is_against(@number, flag)
+            and is_loop_mismatch(
+              without_trailer(flag),
+              source,
+              seen,
+              @first,
+              @axles,
+              gap_tolerance_mm,
+            )
+            and rank(flag) < 3 * (@first + own)))
+    }
+
+    // The flags so far are for earlier axles, so this axle's belong after them.
+    invariant is_in_order(flags) and stop_short_of(@first + own, flags)
+
+    at = @first + own
+    gap = LoopReading { source, seen: seen[at].gap_mm, registered: axle.gap_mm }
+    if own > 0 and (gap.seen - gap.registered).abs() > gap_tolerance_mm {
+      flags.push(against(@number, :loop_gap(at, gap)))
+    }
+
+    wheels = LoopReading { source, seen: seen[at].wheels, registered: axle.wheels }
+    if wheels.seen != wheels.registered { flags.push(against(@number, :loop_wheels(at, wheels))) }
+
+    if not seen[at].is_grounded and not axle.is_liftable {
+      flags.push(against(@number, :loop_lifted(at, source)))
+    }
+  }
+}
+
+fn Readings.differ_by_more_than(self, tolerance: Int) -> Bool {
+  (@entry - @registered).abs() > tolerance or (@exit - @registered).abs() > tolerance
+}

@@ -1,0 +1,271 @@
+// Says which flags a passage is due, and in what order. The claims in comparing.stet are written in
+// terms of these definitions, which are never compiled. They call none of the code that they check.
+
+part of axles
+
+// The registration of each of a passage's vehicles, front first. It's none for a trailer with the
+// towing vehicle's plate.
+pub spec fn rig_of(
+  passage: Passage,
+  towing: Registration,
+  trailers: [Registration],
+) -> [Registration?] {
+  range_list(0, passage.trailers.size + 1).map(vehicle => if vehicle == 0 {
+    some(towing)
+  } else if passage.trailers.get(vehicle - 1) == passage.plate {
+    none
+  } else if 0 < vehicle <= trailers.size {
+    trailers[vehicle - 1]
+  } else {
+    :unavailable
+  })
+}
+
+// Whether a flag tells the truth about a passage, and about a mismatch.
+pub spec fn is_due(flag: Flag, passage: Passage, rig: [Registration?], tolerance: Int) -> Bool {
+  is_plate_flag(flag, passage, rig)
+    or is_count_flag(flag, passage, rig)
+    or is_axle_flag(flag, passage, rig, tolerance)
+}
+
+pub spec fn is_plate_flag(flag: Flag, passage: Passage, rig: [Registration?]) -> Bool {
+  vehicle = vehicle_of(flag)
+  is_against(vehicle, flag) and vehicle < rig.size and match without_trailer(flag) {
+    :not_registered => rig[vehicle] is some(:not_registered)
+    :registration_unavailable => rig[vehicle] is some(:unavailable)
+    :shared_plate(first) => first < vehicle <= passage.trailers.size
+      and is_first_with(passage.trailers[vehicle - 1], first, passage)
+      and rig[vehicle] is not none
+    else => false
+  }
+}
+
+// Whether this is the number of the first trailer that has the plate.
+pub spec fn is_first_with(plate: Str, trailer: Int, passage: Passage) -> Bool {
+  0 < trailer <= passage.trailers.size
+    and passage.trailers[trailer - 1] == plate
+    and every ahead in 0..trailer - 1 { passage.trailers[ahead] != plate }
+}
+
+pub spec fn is_count_flag(flag: Flag, passage: Passage, rig: [Registration?]) -> Bool {
+  if compared_count(rig) == 0 { return false }
+  if is_acceptable(passage.entry.size, rig) and is_acceptable(passage.exit.size, rig) {
+    return false
+  }
+
+  if compared_count(rig) == rig.size and last_allowance(rig) == 0 {
+    flag is :axle_count(counts)
+      and shows_difference(
+        counts,
+        passage.entry.size,
+        passage.exit.size,
+        axles_ahead_of(rig.size, rig),
+        0,
+      )
+  } else {
+    flag is :axle_count_outside(counts) and are_counts_of(counts, passage, rig)
+  }
+}
+
+pub spec fn are_counts_of(counts: Counts, passage: Passage, rig: [Registration?]) -> Bool {
+  counts.entry == passage.entry.size
+    and counts.exit == passage.exit.size
+    and counts.least == axles_ahead_of(compared_count(rig), rig)
+    and if rig.size > 0 and compared_count(rig) == rig.size {
+      counts.most is some(most) and most == counts.least + last_allowance(rig)
+    } else {
+      counts.most is none
+    }
+}
+
+pub spec fn is_axle_flag(
+  flag: Flag,
+  passage: Passage,
+  rig: [Registration?],
+  tolerance: Int,
+) -> Bool {
+  vehicle = vehicle_of(flag)
+  if not is_against(vehicle, flag) or vehicle >= compared_count(rig) { return false }
+
+  own = without_trailer(flag)
+  first = axles_ahead_of(vehicle, rig)
+  registered = axles_of(rig[vehicle])
+  if is_acceptable(passage.entry.size, rig) and is_acceptable(passage.exit.size, rig) {
+    is_mismatch(own, passage.entry, passage.exit, first, registered, tolerance)
+  } else if is_acceptable(passage.entry.size, rig) {
+    is_loop_mismatch(own, :entry, passage.entry, first, registered, tolerance)
+  } else {
+    is_acceptable(passage.exit.size, rig)
+      and is_loop_mismatch(own, :exit, passage.exit, first, registered, tolerance)
+  }
+}
+
+// The vehicles are compared up to the first whose registration wasn't found.
+pub spec fn compared_count(rig: [Registration?]) -> Int {
+  rig.find_where(registration => registration is some(:not_registered | :unavailable)) else rig.size
+}
+
+pub spec fn axles_ahead_of(vehicle: Int, rig: [Registration?]) -> Int {
+  if 0 <= vehicle <= rig.size {
+    rig[..vehicle].sum(registration => axles_of(registration).size)
+  } else {
+    0
+  }
+}
+
+pub proof fn axles_add_up(ahead: Int, behind: Int, rig: [Registration?]) {
+  require 0 <= ahead <= behind <= rig.size
+
+  claim 0 <= axles_ahead_of(ahead, rig) <= axles_ahead_of(behind, rig)
+}
+
+// Whether a loop may report this many axles.
+pub spec fn is_acceptable(count: Int, rig: [Registration?]) -> Bool {
+  compared = compared_count(rig)
+  least = axles_ahead_of(compared, rig)
+  compared > 0 and count >= least and (compared < rig.size or count <= least + last_allowance(rig))
+}
+
+pub spec fn axles_of(registration: Registration?) -> [RegisteredAxle] {
+  if registration is some(:found(axles) | :found_with_allowance(axles, _)) { axles } else { [] }
+}
+
+pub spec fn allowance_of(registration: Registration) -> Int {
+  if registration is :found_with_allowance(_, allowance) { allowance } else { 0 }
+}
+
+// The allowance of the last vehicle that has a plate of its own.
+pub spec fn last_allowance(rig: [Registration?]) -> Int {
+  if rig.is_empty() { return 0 }
+  if rig[rig.size - 1] is some(last) {
+    allowance_of(last)
+  } else {
+    last_allowance(rig[..rig.size - 1])
+  }
+}
+
+// In these two, the vehicle's front axle is at `first` in the loops' reports.
+pub spec fn is_mismatch(
+  flag: Flag,
+  entry: [Axle],
+  exit: [Axle],
+  first: Int,
+  registered: [RegisteredAxle],
+  tolerance: Int,
+) -> Bool {
+  end = first + registered.size
+  end <= entry.size and end <= exit.size and match flag {
+    :gap(at, gaps) => first < at < end
+      and shows_difference(
+        gaps,
+        entry[at].gap_mm,
+        exit[at].gap_mm,
+        registered[at - first].gap_mm,
+        tolerance,
+      )
+    :wheels(at, wheels) => first <= at < end
+      and shows_difference(
+        wheels,
+        entry[at].wheels,
+        exit[at].wheels,
+        registered[at - first].wheels,
+        0,
+      )
+    :lifted(at) => first <= at < end
+      and not (registered[at - first].is_liftable
+        or (entry[at].is_grounded and exit[at].is_grounded))
+    :not_registered | :registration_unavailable | :shared_plate(_) => false
+    :axle_count(_) | :axle_count_outside(_) => false
+    :loop_gap(_, _) | :loop_wheels(_, _) | :loop_lifted(_, _) | :trailer(_, _) => false
+  }
+}
+
+pub spec fn is_loop_mismatch(
+  flag: Flag,
+  source: Loop,
+  seen: [Axle],
+  first: Int,
+  registered: [RegisteredAxle],
+  tolerance: Int,
+) -> Bool {
+  end = first + registered.size
+  end <= seen.size and match flag {
+    :loop_gap(at, gap) => first < at < end
+      and gap
+        == LoopReading { source, seen: seen[at].gap_mm, registered: registered[at - first].gap_mm }
+      and not (gap.registered - tolerance <= gap.seen <= gap.registered + tolerance)
+    :loop_wheels(at, wheels) => first <= at < end
+      and wheels
+        == LoopReading { source, seen: seen[at].wheels, registered: registered[at - first].wheels }
+      and wheels.seen != wheels.registered
+    :loop_lifted(at, named) => first <= at < end
+      and named == source
+      and not (registered[at - first].is_liftable or seen[at].is_grounded)
+    :not_registered | :registration_unavailable | :shared_plate(_) => false
+    :axle_count(_) | :axle_count_outside(_) => false
+    :gap(_, _) | :wheels(_, _) | :lifted(_) | :trailer(_, _) => false
+  }
+}
+
+pub spec fn shows_difference(
+  shown: Readings,
+  entry: Int,
+  exit: Int,
+  registered: Int,
+  tolerance: Int,
+) -> Bool {
+  shown.entry == entry
+    and shown.exit == exit
+    and shown.registered == registered
+    and (min(entry, exit) < registered - tolerance or max(entry, exit) > registered + tolerance)
+}
+
+// Whether the flags are for the plates, the number of axles and then the axles, each front first,
+// with none repeated.
+pub spec fn is_in_order(flags: [Flag]) -> Bool {
+  every later in 0..flags.size {
+    every earlier in 0..later { comes_before(flags[earlier], flags[later]) }
+  }
+}
+
+pub spec fn comes_before(a: Flag, b: Flag) -> Bool {
+  stage(a) < stage(b) or (stage(a) == stage(b) and rank(a) < rank(b))
+}
+
+// Whether none of the flags is for the axle at this position, or for one behind it.
+spec fn stop_short_of(at: Int, flags: [Flag]) -> Bool {
+  every flag in flags { stage(flag) < 2 or rank(flag) < 3 * at }
+}
+
+pub spec fn stage(flag: Flag) -> Int {
+  match without_trailer(flag) {
+    :not_registered | :registration_unavailable | :shared_plate(_) => 0
+    :axle_count(_) | :axle_count_outside(_) => 1
+    else => 2
+  }
+}
+
+// An axle's gap comes before its wheels, and those before its lifting. A plate's lookup comes
+// before its being shared.
+pub spec fn rank(flag: Flag) -> Int {
+  match without_trailer(flag) {
+    :gap(axle, _) | :loop_gap(axle, _) => 3 * axle
+    :wheels(axle, _) | :loop_wheels(axle, _) => 3 * axle + 1
+    :lifted(axle) | :loop_lifted(axle, _) => 3 * axle + 2
+    :shared_plate(_) => 2 * vehicle_of(flag) + 1
+    else => 2 * vehicle_of(flag)
+  }
+}
+
+// The place of the vehicle that a flag is against.
+pub spec fn vehicle_of(flag: Flag) -> Int {
+  if flag is :trailer(number, _) { number } else { 0 }
+}
+
+pub spec fn is_against(vehicle: Int, flag: Flag) -> Bool {
+  vehicle_of(flag) == vehicle and (flag is :trailer(_, _)) == (vehicle > 0)
+}
+
+pub spec fn without_trailer(flag: Flag) -> Flag {
+  if flag is :trailer(_, own) { own } else { flag }
+}
