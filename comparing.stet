@@ -51,7 +51,7 @@ pub fn mismatches(
     invariant every flag: Flag {
       flags.has(flag)
         == (is_due(flag, passage, vehicles, gap_tolerance_mm)
-          and (stage(flag) < 2 or vehicle_of(flag) < number))
+          and (stage(flag) != :axles or vehicle_of(flag) < number))
     }
 
     invariant is_in_order(flags) and stop_short_of(first, flags)
@@ -91,7 +91,7 @@ fn Rig.plate_flags(self) -> List<Flag> {
     }
 
     invariant is_in_order(flags)
-    invariant every flag in flags { stage(flag) == 0 and rank(flag) < 2 * vehicle }
+    invariant every flag in flags { stage(flag) == :plates and place(flag) < vehicle }
     invariant every plate, first in first_trailers {
       first < vehicle and is_first_with(plate, first, @passage)
     }
@@ -186,7 +186,7 @@ fn Vehicle.compare(
         == ((old flags).has(flag)
           or (is_against(@number, flag)
             and is_mismatch(without_trailer(flag), entry, exit, @first, @axles, gap_tolerance_mm)
-            and rank(flag) < 3 * (@first + own)))
+            and place(flag) < @first + own))
     }
 
     // The flags so far are for earlier axles, so this axle's belong after them.
@@ -245,7 +245,7 @@ fn Vehicle.compare_loop(
               @axles,
               gap_tolerance_mm,
             )
-            and rank(flag) < 3 * (@first + own)))
+            and place(flag) < @first + own))
     }
 
     // The flags so far are for earlier axles, so this axle's belong after them.

@@ -220,44 +220,59 @@ pub spec fn shows_difference(
     and (min(entry, exit) < registered - tolerance or max(entry, exit) > registered + tolerance)
 }
 
-// Whether the flags are for the plates, the number of axles and then the axles, each front first,
-// with none repeated.
+// The flags come stage by stage, each stage front first, and for one plate or axle, check by check.
+// So the cases of these two types are in the flags' order.
+pub spec type Stage = plates | axle_count | axles
+pub spec type Check = lookup | shared_plate | axle_count | gap | wheels | lifting
+
+// Whether the flags are in that order, with none repeated.
 pub spec fn is_in_order(flags: [Flag]) -> Bool {
   every later in 0..flags.size {
-    every earlier in 0..later { comes_before(flags[earlier], flags[later]) }
+    every earlier in 0..later { rank(flags[earlier]) < rank(flags[later]) }
   }
 }
 
-pub spec fn comes_before(a: Flag, b: Flag) -> Bool {
-  stage(a) < stage(b) or (stage(a) == stage(b) and rank(a) < rank(b))
+pub spec fn rank(flag: Flag) -> (Int, Int, Int) {
+  (Int(stage(flag)), place(flag), Int(check_of(flag)))
 }
 
 // Whether none of the flags is for the axle at this position, or for one behind it.
 spec fn stop_short_of(at: Int, flags: [Flag]) -> Bool {
-  every flag in flags { stage(flag) < 2 or rank(flag) < 3 * at }
+  every flag in flags { stage(flag) != :axles or place(flag) < at }
 }
 
-pub spec fn stage(flag: Flag) -> Int {
-  match without_trailer(flag) {
-    :not_registered | :registration_unavailable | :shared_plate(_) => 0
-    :axle_count(_) | :axle_count_outside(_) => 1
-    else => 2
+pub spec fn stage(flag: Flag) -> Stage {
+  match check_of(flag) {
+    :lookup | :shared_plate => :plates
+    :axle_count => :axle_count
+    :gap | :wheels | :lifting => :axles
   }
 }
 
-// An axle's gap comes before its wheels, and those before its lifting. A plate's lookup comes
-// before its being shared.
-pub spec fn rank(flag: Flag) -> Int {
+// The check that raises a flag.
+pub spec fn check_of(flag: Flag) -> Check {
   match without_trailer(flag) {
-    :gap(axle, _) | :loop_gap(axle, _) => 3 * axle
-    :wheels(axle, _) | :loop_wheels(axle, _) => 3 * axle + 1
-    :lifted(axle) | :loop_lifted(axle, _) => 3 * axle + 2
-    :shared_plate(_) => 2 * vehicle_of(flag) + 1
-    else => 2 * vehicle_of(flag)
+    :not_registered | :registration_unavailable => :lookup
+    :shared_plate(_) => :shared_plate
+    :axle_count(_) | :axle_count_outside(_) => :axle_count
+    :gap(_, _) | :loop_gap(_, _) => :gap
+    :wheels(_, _) | :loop_wheels(_, _) => :wheels
+    :lifted(_) | :loop_lifted(_, _) => :lifting
+    // One :trailer inside another is never due, so any check would do.
+    :trailer(_, _) => :lookup
   }
 }
 
-// The place of the vehicle that a flag is against.
+// The position of the axle that a flag is for, or else the number of its vehicle.
+pub spec fn place(flag: Flag) -> Int {
+  match without_trailer(flag) {
+    :gap(at, _) | :wheels(at, _) | :lifted(at) => at
+    :loop_gap(at, _) | :loop_wheels(at, _) | :loop_lifted(at, _) => at
+    else => vehicle_of(flag)
+  }
+}
+
+// The number of the vehicle that a flag is against.
 pub spec fn vehicle_of(flag: Flag) -> Int {
   if flag is :trailer(number, _) { number } else { 0 }
 }

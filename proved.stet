@@ -3,8 +3,8 @@
 must be proved
 
 import ./axles {
-  Assessment, Axle, Bounds, Flag, Interval, Layout, Loop, LoopReading, Passage, Places, Readings,
-  RegisteredAxle, Registration, Row, Verdict,
+  Assessment, Axle, Bounds, Check, Flag, Interval, Layout, Loop, LoopReading, Passage, Places,
+  Readings, RegisteredAxle, Registration, Row, Verdict,
 }
 
 // Whatever the lookup answers, the verdict is that of the axles alone, and the flags are those for
@@ -358,8 +358,6 @@ pub proof fn any_difference_is_flagged(passage: Passage, given: [Registration]) 
   }
 }
 
-pub type Fault = gap | wheels | lifted
-
 // Every mismatch between a compared vehicle and a loop with an acceptable number of axles is
 // flagged, against that vehicle, whatever the other loop reported. `own` is the axle's place on
 // the vehicle's registration.
@@ -390,7 +388,7 @@ pub proof fn no_loop_hides_a_mismatch(
 
   claim if seen[at].wheels != axle.wheels { has_flag(flags, vehicle, :wheels, at) }
   claim if not seen[at].is_grounded and not axle.is_liftable {
-    has_flag(flags, vehicle, :lifted, at)
+    has_flag(flags, vehicle, :lifting, at)
   }
 
   axles.axles_add_up(vehicle + 1, axles.compared_count(rig), rig)
@@ -425,12 +423,13 @@ pub proof fn a_missing_trailer_hides_nothing_ahead(
   troubled: [Registration],
   tolerance: u32,
   vehicle: Size,
-  fault: Fault,
+  check: Check,
   at: Size,
 ) {
   spec rig = rig_from(passage, given)
   spec flags = axles.mismatches(passage, given[0], tolerance, given[1..])
 
+  require check is :gap | :wheels | :lifting
   require given.size == passage.trailers.size + 1, troubled.size == given.size
   require axles.mismatches(passage, given[0], tolerance, given[1..]) returns _
   require axles.mismatches(passage, troubled[0], tolerance, troubled[1..]) returns _
@@ -438,11 +437,11 @@ pub proof fn a_missing_trailer_hides_nothing_ahead(
     answer == given[place] or (place > vehicle and is_missing(answer))
   }
 
-  claim if has_flag(flags, vehicle, fault, at) {
-    has_flag(axles.mismatches(passage, troubled[0], tolerance, troubled[1..]), vehicle, fault, at)
+  claim if has_flag(flags, vehicle, check, at) {
+    has_flag(axles.mismatches(passage, troubled[0], tolerance, troubled[1..]), vehicle, check, at)
   }
 
-  if has_flag(flags, vehicle, fault, at) {
+  if has_flag(flags, vehicle, check, at) {
     flagged_if_due(passage, given, tolerance)
     spec troubled_rig = rig_from(passage, troubled)
     spec compared = axles.compared_count(troubled_rig)
@@ -642,15 +641,10 @@ spec fn against(vehicle: Size, flag: Flag) -> Flag {
   if vehicle == 0 { flag } else { :trailer(vehicle, flag) }
 }
 
-// Whether a flag holds this fault, in the axle at this position, against this vehicle.
-spec fn has_flag(flags: [Flag], vehicle: Int, fault: Fault, at: Int) -> Bool {
+// Whether this check raised a flag against this vehicle, for the axle at this position.
+spec fn has_flag(flags: [Flag], vehicle: Int, check: Check, at: Int) -> Bool {
   any flag in flags {
-    axles.is_against(vehicle, flag) and match axles.without_trailer(flag) {
-      :gap(axle, _) | :loop_gap(axle, _) => fault == :gap and axle == at
-      :wheels(axle, _) | :loop_wheels(axle, _) => fault == :wheels and axle == at
-      :lifted(axle) | :loop_lifted(axle, _) => fault == :lifted and axle == at
-      else => false
-    }
+    axles.is_against(vehicle, flag) and axles.check_of(flag) == check and axles.place(flag) == at
   }
 }
 
