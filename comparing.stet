@@ -64,11 +64,11 @@ pub fn mismatches(
     proof axles_add_up(number + 1, compared_count(vehicles), vehicles)
     vehicle = Vehicle { number, first, axles }
     if is_entry_compared and is_exit_compared {
-      vehicle.compare(passage.entry, passage.exit, gap_tolerance_mm, edit flags)
+      vehicle.compare(Reports.both(passage), gap_tolerance_mm, edit flags)
     } else if is_entry_compared {
-      vehicle.compare_loop(:entry, passage.entry, gap_tolerance_mm, edit flags)
+      vehicle.compare(Reports.alone(:entry, passage.entry), gap_tolerance_mm, edit flags)
     } else if is_exit_compared {
-      vehicle.compare_loop(:exit, passage.exit, gap_tolerance_mm, edit flags)
+      vehicle.compare(Reports.alone(:exit, passage.exit), gap_tolerance_mm, edit flags)
     }
 
     first += axles.size
@@ -158,24 +158,41 @@ fn Counts.flag(self) -> Flag {
   :axle_count(Readings { entry: @entry, exit: @exit, registered: @least })
 }
 
+// The reports that are compared with the registrations. If just one loop's is, `only` names it, and
+// its report stands on both sides, so that the same checks serve for one loop and for two.
+type Reports { entry: [Axle], exit: [Axle], only: Loop? }
+
+fn Reports.both(passage: Passage) -> Reports {
+  Reports { entry: passage.entry, exit: passage.exit, only: none }
+}
+
+fn Reports.alone(source: Loop, seen: [Axle]) -> Reports {
+  Reports { entry: seen, exit: seen, only: source }
+}
+
+fn Reports.gap_flag(self, at: Size, gaps: Readings) -> Flag {
+  if @only is some(source) { :loop_gap(at, gaps.at_loop(source)) } else { :gap(at, gaps) }
+}
+
+fn Reports.wheels_flag(self, at: Size, wheels: Readings) -> Flag {
+  if @only is some(source) { :loop_wheels(at, wheels.at_loop(source)) } else { :wheels(at, wheels) }
+}
+
+fn Reports.lifted_flag(self, at: Size) -> Flag {
+  if @only is some(source) { :loop_lifted(at, source) } else { :lifted(at) }
+}
+
 // A vehicle that's compared. Its front axle is at `first` in the loops' reports.
 type Vehicle { number: Size, first: Size, axles: [RegisteredAxle] }
 
-// Compares both loops' reports with the registration, axle by axle.
-fn Vehicle.compare(
-  self,
-  entry: [Axle],
-  exit: [Axle],
-  gap_tolerance_mm: u32,
-  edit flags: List<Flag>,
-) {
-  proved require @first + @axles.size <= min(entry.size, exit.size)
+// Compares the reports with the registration, axle by axle. It's inline so that a report which
+// stands on both sides is only checked once, which halves the work.
+inline fn Vehicle.compare(self, reports: Reports, gap_tolerance_mm: u32, edit flags: List<Flag>) {
+  proved require @first + @axles.size <= min(reports.entry.size, reports.exit.size)
+  proved require if reports.only is not none { reports.entry == reports.exit }
   proved require is_in_order(flags) and stop_short_of(@first, flags)
   claim every flag: Flag {
-    flags.has(flag)
-      == ((old flags).has(flag)
-        or (is_against(@number, flag)
-          and is_mismatch(without_trailer(flag), entry, exit, @first, @axles, gap_tolerance_mm)))
+    flags.has(flag) == ((old flags).has(flag) or @is_due(flag, reports, gap_tolerance_mm))
   }
 
   claim is_in_order(flags) and stop_short_of(@first + @axles.size, flags)
@@ -184,85 +201,43 @@ fn Vehicle.compare(
     invariant every flag: Flag {
       flags.has(flag)
         == ((old flags).has(flag)
-          or (is_against(@number, flag)
-            and is_mismatch(without_trailer(flag), entry, exit, @first, @axles, gap_tolerance_mm)
-            and place(flag) < @first + own))
+          or (@is_due(flag, reports, gap_tolerance_mm) and place(flag) < @first + own))
     }
 
     // The flags so far are for earlier axles, so this axle's belong after them.
     invariant is_in_order(flags) and stop_short_of(@first + own, flags)
 
     at = @first + own
-    gaps = Readings { entry: entry[at].gap_mm, exit: exit[at].gap_mm, registered: axle.gap_mm }
+    entry = reports.entry[at]
+    exit = reports.exit[at]
+    gaps = Readings { entry: entry.gap_mm, exit: exit.gap_mm, registered: axle.gap_mm }
     if own > 0 and gaps.differ_by_more_than(gap_tolerance_mm) {
-      flags.push(against(@number, :gap(at, gaps)))
+      flags.push(against(@number, reports.gap_flag(at, gaps)))
     }
 
-    wheels = Readings { entry: entry[at].wheels, exit: exit[at].wheels, registered: axle.wheels }
-    if wheels.differ_by_more_than(0) { flags.push(against(@number, :wheels(at, wheels))) }
+    wheels = Readings { entry: entry.wheels, exit: exit.wheels, registered: axle.wheels }
+    if entry.wheels != axle.wheels or exit.wheels != axle.wheels {
+      flags.push(against(@number, reports.wheels_flag(at, wheels)))
+    }
 
-    is_lifted = not entry[at].is_grounded or not exit[at].is_grounded
-    if is_lifted and not axle.is_liftable { flags.push(against(@number, :lifted(at))) }
+    is_lifted = not entry.is_grounded or not exit.is_grounded
+    if is_lifted and not axle.is_liftable { flags.push(against(@number, reports.lifted_flag(at))) }
   }
 }
 
-// Compares one loop's report with the registration, axle by axle.
-fn Vehicle.compare_loop(
-  self,
-  source: Loop,
-  seen: [Axle],
-  gap_tolerance_mm: u32,
-  edit flags: List<Flag>,
-) {
-  proved require @first + @axles.size <= seen.size
-  proved require is_in_order(flags) and stop_short_of(@first, flags)
-  claim every flag: Flag {
-    flags.has(flag)
-      == ((old flags).has(flag)
-        or (is_against(@number, flag)
-          and is_loop_mismatch(
-            without_trailer(flag),
-            source,
-            seen,
-            @first,
-            @axles,
-            gap_tolerance_mm,
-          )))
-  }
+// Whether a flag is for one of this vehicle's mismatches. The rules see only the real reports.
+spec fn Vehicle.is_due(self, flag: Flag, reports: Reports, tolerance: Int) -> Bool {
+  entry = if reports.only == :exit { [] } else { reports.entry }
+  exit = if reports.only == :entry { [] } else { reports.exit }
+  is_against(@number, flag)
+    and is_mismatch(without_trailer(flag), entry, exit, @first, @axles, tolerance)
+}
 
-  claim is_in_order(flags) and stop_short_of(@first + @axles.size, flags)
-
-  for own, axle in @axles {
-    invariant every flag: Flag {
-      flags.has(flag)
-        == ((old flags).has(flag)
-          or (is_against(@number, flag)
-            and is_loop_mismatch(
-              without_trailer(flag),
-              source,
-              seen,
-              @first,
-              @axles,
-              gap_tolerance_mm,
-            )
-            and place(flag) < @first + own))
-    }
-
-    // The flags so far are for earlier axles, so this axle's belong after them.
-    invariant is_in_order(flags) and stop_short_of(@first + own, flags)
-
-    at = @first + own
-    gap = LoopReading { source, seen: seen[at].gap_mm, registered: axle.gap_mm }
-    if own > 0 and (gap.seen - gap.registered).abs() > gap_tolerance_mm {
-      flags.push(against(@number, :loop_gap(at, gap)))
-    }
-
-    wheels = LoopReading { source, seen: seen[at].wheels, registered: axle.wheels }
-    if wheels.seen != wheels.registered { flags.push(against(@number, :loop_wheels(at, wheels))) }
-
-    if not seen[at].is_grounded and not axle.is_liftable {
-      flags.push(against(@number, :loop_lifted(at, source)))
-    }
+fn Readings.at_loop(self, source: Loop) -> LoopReading {
+  LoopReading {
+    source,
+    seen: if source == :entry { @entry } else { @exit },
+    registered: @registered,
   }
 }
 

@@ -55,13 +55,9 @@ pub spec fn is_count_flag(flag: Flag, passage: Passage, rig: [Registration?]) ->
 
   if compared_count(rig) == rig.size and last_allowance(rig) == 0 {
     flag is :axle_count(counts)
-      and shows_difference(
-        counts,
-        passage.entry.size,
-        passage.exit.size,
-        axles_ahead_of(rig.size, rig),
-        0,
-      )
+      and counts.entry == passage.entry.size
+      and counts.exit == passage.exit.size
+      and counts.registered == axles_ahead_of(rig.size, rig)
   } else {
     flag is :axle_count_outside(counts) and are_counts_of(counts, passage, rig)
   }
@@ -87,17 +83,19 @@ pub spec fn is_axle_flag(
   vehicle = vehicle_of(flag)
   if not is_against(vehicle, flag) or vehicle >= compared_count(rig) { return false }
 
-  own = without_trailer(flag)
-  first = axles_ahead_of(vehicle, rig)
-  registered = axles_of(rig[vehicle])
-  if is_acceptable(passage.entry.size, rig) and is_acceptable(passage.exit.size, rig) {
-    is_mismatch(own, passage.entry, passage.exit, first, registered, tolerance)
-  } else if is_acceptable(passage.entry.size, rig) {
-    is_loop_mismatch(own, :entry, passage.entry, first, registered, tolerance)
-  } else {
-    is_acceptable(passage.exit.size, rig)
-      and is_loop_mismatch(own, :exit, passage.exit, first, registered, tolerance)
-  }
+  is_mismatch(
+    without_trailer(flag),
+    compared_part(passage.entry, rig),
+    compared_part(passage.exit, rig),
+    axles_ahead_of(vehicle, rig),
+    axles_of(rig[vehicle]),
+    tolerance,
+  )
+}
+
+// Nothing in a report is compared unless it has an acceptable number of axles.
+pub spec fn compared_part(seen: [Axle], rig: [Registration?]) -> [Axle] {
+  if is_acceptable(seen.size, rig) { seen } else { [] }
 }
 
 // The vehicles are compared up to the first whose registration wasn't found.
@@ -144,7 +142,8 @@ pub spec fn last_allowance(rig: [Registration?]) -> Int {
   }
 }
 
-// In these two, the vehicle's front axle is at `first` in the loops' reports.
+// Whether a flag is for a check that one of a vehicle's axles fails at either loop. The vehicle's
+// front axle is at `first` in the reports, and a loop that isn't compared has an empty one.
 pub spec fn is_mismatch(
   flag: Flag,
   entry: [Axle],
@@ -153,71 +152,57 @@ pub spec fn is_mismatch(
   registered: [RegisteredAxle],
   tolerance: Int,
 ) -> Bool {
-  end = first + registered.size
-  end <= entry.size and end <= exit.size and match flag {
-    :gap(at, gaps) => first < at < end
-      and shows_difference(
-        gaps,
-        entry[at].gap_mm,
-        exit[at].gap_mm,
-        registered[at - first].gap_mm,
-        tolerance,
-      )
-    :wheels(at, wheels) => first <= at < end
-      and shows_difference(
-        wheels,
-        entry[at].wheels,
-        exit[at].wheels,
-        registered[at - first].wheels,
-        0,
-      )
-    :lifted(at) => first <= at < end
-      and not (registered[at - first].is_liftable
-        or (entry[at].is_grounded and exit[at].is_grounded))
-    :not_registered | :registration_unavailable | :shared_plate(_) => false
-    :axle_count(_) | :axle_count_outside(_) => false
-    :loop_gap(_, _) | :loop_wheels(_, _) | :loop_lifted(_, _) | :trailer(_, _) => false
+  at = place(flag)
+  check = check_of(flag)
+  axle = registered.get(at - first) else return false
+  if check == :gap and at == first { return false }
+
+  (is_failed(check, entry.get(at), axle, tolerance)
+      or is_failed(check, exit.get(at), axle, tolerance))
+    and flag_for(check, at, entry.get(at), exit.get(at), axle) == flag
+}
+
+// Whether a loop's reading of an axle fails a check against its registration.
+pub spec fn is_failed(check: Check, reading: Axle?, axle: RegisteredAxle, tolerance: Int) -> Bool {
+  seen = reading else return false
+  match check {
+    :gap => not (axle.gap_mm - tolerance <= seen.gap_mm <= axle.gap_mm + tolerance)
+    :wheels => seen.wheels != axle.wheels
+    :lifting => not (seen.is_grounded or axle.is_liftable)
+    :lookup | :shared_plate | :axle_count => false
   }
 }
 
-pub spec fn is_loop_mismatch(
-  flag: Flag,
-  source: Loop,
-  seen: [Axle],
-  first: Int,
-  registered: [RegisteredAxle],
-  tolerance: Int,
-) -> Bool {
-  end = first + registered.size
-  end <= seen.size and match flag {
-    :loop_gap(at, gap) => first < at < end
-      and gap
-        == LoopReading { source, seen: seen[at].gap_mm, registered: registered[at - first].gap_mm }
-      and not (gap.registered - tolerance <= gap.seen <= gap.registered + tolerance)
-    :loop_wheels(at, wheels) => first <= at < end
-      and wheels
-        == LoopReading { source, seen: seen[at].wheels, registered: registered[at - first].wheels }
-      and wheels.seen != wheels.registered
-    :loop_lifted(at, named) => first <= at < end
-      and named == source
-      and not (registered[at - first].is_liftable or seen[at].is_grounded)
-    :not_registered | :registration_unavailable | :shared_plate(_) => false
-    :axle_count(_) | :axle_count_outside(_) => false
-    :gap(_, _) | :wheels(_, _) | :lifted(_) | :trailer(_, _) => false
+// The flag that a check raises for an axle. It shows the true reading of each loop that has one.
+pub spec fn flag_for(
+  check: Check,
+  at: Size,
+  entry: Axle?,
+  exit: Axle?,
+  axle: RegisteredAxle,
+) -> Flag? {
+  if entry is some(at_entry) and exit is some(at_exit) {
+    return match check {
+      :gap =>
+        :gap(at, Readings { entry: at_entry.gap_mm, exit: at_exit.gap_mm, registered: axle.gap_mm })
+      :wheels => :wheels(at, Readings {
+        entry: at_entry.wheels,
+        exit: at_exit.wheels,
+        registered: axle.wheels,
+      })
+      :lifting => :lifted(at)
+      :lookup | :shared_plate | :axle_count => none
+    }
   }
-}
 
-pub spec fn shows_difference(
-  shown: Readings,
-  entry: Int,
-  exit: Int,
-  registered: Int,
-  tolerance: Int,
-) -> Bool {
-  shown.entry == entry
-    and shown.exit == exit
-    and shown.registered == registered
-    and (min(entry, exit) < registered - tolerance or max(entry, exit) > registered + tolerance)
+  seen = try (entry else exit)
+  source = if entry is none { Loop.exit } else { Loop.entry }
+  match check {
+    :gap => :loop_gap(at, LoopReading { source, seen: seen.gap_mm, registered: axle.gap_mm })
+    :wheels => :loop_wheels(at, LoopReading { source, seen: seen.wheels, registered: axle.wheels })
+    :lifting => :loop_lifted(at, source)
+    :lookup | :shared_plate | :axle_count => none
+  }
 }
 
 // The flags come stage by stage, each stage front first, and for one plate or axle, check by check.
@@ -264,7 +249,7 @@ pub spec fn check_of(flag: Flag) -> Check {
 }
 
 // The position of the axle that a flag is for, or else the number of its vehicle.
-pub spec fn place(flag: Flag) -> Int {
+pub spec fn place(flag: Flag) -> Size {
   match without_trailer(flag) {
     :gap(at, _) | :wheels(at, _) | :lifted(at) => at
     :loop_gap(at, _) | :loop_wheels(at, _) | :loop_lifted(at, _) => at
@@ -273,7 +258,7 @@ pub spec fn place(flag: Flag) -> Int {
 }
 
 // The number of the vehicle that a flag is against.
-pub spec fn vehicle_of(flag: Flag) -> Int {
+pub spec fn vehicle_of(flag: Flag) -> Size {
   if flag is :trailer(number, _) { number } else { 0 }
 }
 

@@ -395,23 +395,14 @@ pub proof fn no_loop_hides_a_mismatch(
   prove axles.axles_ahead_of(vehicle + 1, rig)
     == axles.axles_ahead_of(vehicle, rig) + axles.axles_of(rig[vehicle]).size
 
-  // These name the flag that each mismatch raises, first if both loops are compared, then if one
-  // is.
-  if axles.is_acceptable(passage.entry.size, rig) and axles.is_acceptable(passage.exit.size, rig) {
-    spec entry = passage.entry[at]
-    spec exit = passage.exit[at]
-    spec gaps = Readings { entry: entry.gap_mm, exit: exit.gap_mm, registered: axle.gap_mm }
-    spec wheels = Readings { entry: entry.wheels, exit: exit.wheels, registered: axle.wheels }
-    axle_flagged_if_due(against(vehicle, :gap(at, gaps)), passage, given, tolerance)
-    axle_flagged_if_due(against(vehicle, :wheels(at, wheels)), passage, given, tolerance)
-    axle_flagged_if_due(against(vehicle, :lifted(at)), passage, given, tolerance)
-  } else {
-    spec source = if seen == passage.entry { Loop.entry } else { Loop.exit }
-    spec gap = LoopReading { source, seen: seen[at].gap_mm, registered: axle.gap_mm }
-    spec wheels = LoopReading { source, seen: seen[at].wheels, registered: axle.wheels }
-    axle_flagged_if_due(against(vehicle, :loop_gap(at, gap)), passage, given, tolerance)
-    axle_flagged_if_due(against(vehicle, :loop_wheels(at, wheels)), passage, given, tolerance)
-    axle_flagged_if_due(against(vehicle, :loop_lifted(at, source)), passage, given, tolerance)
+  // These name the flag that each mismatch raises.
+  spec entry = axles.compared_part(passage.entry, rig).get(at)
+  spec exit = axles.compared_part(passage.exit, rig).get(at)
+  prove every check: Check {
+    if axles.flag_for(check, at, entry, exit, axle) is some(flag) {
+      flags.has(against(vehicle, flag))
+        == axles.is_due(against(vehicle, flag), passage, rig, tolerance)
+    }
   }
 }
 
@@ -623,17 +614,6 @@ proof fn flagged_if_due(passage: Passage, given: [Registration], tolerance: u32)
     every flag: Flag {
       flags.has(flag) == axles.is_due(flag, passage, rig, tolerance)
     }
-  }
-}
-
-proof fn axle_flagged_if_due(flag: Flag, passage: Passage, given: [Registration], tolerance: u32) {
-  spec rig = rig_from(passage, given)
-
-  require given.size == passage.trailers.size + 1
-  require axles.mismatches(passage, given[0], tolerance, given[1..]) returns _
-
-  claim if axles.is_axle_flag(flag, passage, rig, tolerance) {
-    axles.mismatches(passage, given[0], tolerance, given[1..]).has(flag)
   }
 }
 
