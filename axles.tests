@@ -1,4 +1,4 @@
-import ./proved { Register, ask_register }
+import ./laws/lookup { Register, ask_register }
 import ./tests/helpers { assessed, down, look_up, passage_of, rig, tariff, up }
 
 test "an axle counts only if it's grounded at both loops" {
