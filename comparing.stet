@@ -15,20 +15,20 @@ pub fn mismatches(
   gap_tolerance_mm: u32 = 0,
   trailers: [Registration] = [],
 ) -> List<Flag> {
-  spec vehicles = rig_of(passage, registration, trailers)
+  spec given_rig = Rig { passage, towing: registration, trailers }
 
   claim every flag: Flag {
-    result.has(flag) == is_due(flag, passage, vehicles, gap_tolerance_mm)
+    result.has(flag) == is_due(flag, given_rig, gap_tolerance_mm)
   }
 
   claim is_in_order(result)
   claim if result.is_empty() {
-    is_acceptable(passage.entry.size, vehicles) and is_acceptable(passage.exit.size, vehicles)
+    is_acceptable(passage.entry.size, given_rig) and is_acceptable(passage.exit.size, given_rig)
   }
 
   rig = Rig { passage, towing: registration, trailers }
   var flags = rig.plate_flags()
-  prove if compared_count(vehicles) == 0 {
+  prove if compared_count(rig) == 0 {
     flags.has(:not_registered) or flags.has(:registration_unavailable)
   }
 
@@ -39,29 +39,27 @@ pub fn mismatches(
 
   // So far, the flags are just those for the plates and the number of axles.
   prove every flag: Flag {
-    flags.has(flag)
-      == (is_plate_flag(flag, passage, vehicles) or is_count_flag(flag, passage, vehicles))
+    flags.has(flag) == (is_plate_flag(flag, rig) or is_count_flag(flag, rig))
   }
 
   // Nothing says which axle is which in a report with an unacceptable number of them, or behind a
   // vehicle whose registration wasn't found.
   var first = 0
   for number in 0..rig.size() {
-    invariant number <= compared_count(vehicles) and first == axles_ahead_of(number, vehicles)
+    invariant number <= compared_count(rig) and first == axles_ahead_of(number, rig)
     invariant every flag: Flag {
       flags.has(flag)
-        == (is_due(flag, passage, vehicles, gap_tolerance_mm)
+        == (is_due(flag, rig, gap_tolerance_mm)
           and (stage(flag) != :axles or vehicle_of(flag) < number))
     }
 
     invariant is_in_order(flags) and stop_short_of(first, flags)
 
-    prove rig.registration(number) == vehicles[number]
-    answer = rig.registration(number) else continue
-    (axles, _) = answer.details() else break
+    if not rig.has_own_plate(number) { continue }
+    (axles, _) = rig.registration(number).if_found() else break
 
-    prove number < compared_count(vehicles) and axles == axles_of(vehicles[number])
-    proof axles_add_up(number + 1, compared_count(vehicles), vehicles)
+    prove number < compared_count(rig) and axles == own_axles(number, rig)
+    proof axles_add_up(number + 1, compared_count(rig), rig)
     vehicle = Vehicle { number, first, axles }
     if is_entry_compared and is_exit_compared {
       vehicle.compare(Reports.both(passage), gap_tolerance_mm, edit flags)
@@ -78,16 +76,14 @@ pub fn mismatches(
 }
 
 fn Rig.plate_flags(self) -> List<Flag> {
-  claim every flag: Flag {
-    result.has(flag) == is_plate_flag(flag, @passage, @vehicles())
-  }
+  claim every flag: Flag { result.has(flag) == is_plate_flag(flag, self) }
 
   claim is_in_order(result)
 
   var flags = List<Flag>(), first_trailers = Map<Str, Size>()
   for vehicle in 0..@size() {
     invariant every flag: Flag {
-      flags.has(flag) == (is_plate_flag(flag, @passage, @vehicles()) and vehicle_of(flag) < vehicle)
+      flags.has(flag) == (is_plate_flag(flag, self) and vehicle_of(flag) < vehicle)
     }
 
     invariant is_in_order(flags)
@@ -100,8 +96,8 @@ fn Rig.plate_flags(self) -> List<Flag> {
       @passage.trailers[at] == @passage.plate or first_trailers.has(@passage.trailers[at])
     }
 
-    registration = @registration(vehicle) else continue
-    match registration {
+    if not @has_own_plate(vehicle) { continue }
+    match @registration(vehicle) {
       :not_registered => flags.push(against(vehicle, :not_registered))
       :unavailable => flags.push(against(vehicle, :registration_unavailable))
       :found(_) | :found_with_allowance(_, _) => {}
@@ -118,10 +114,10 @@ fn Rig.plate_flags(self) -> List<Flag> {
 
 // Returns none if the towing vehicle's registration wasn't found, since nothing is then compared.
 fn Rig.counts(self) -> Counts? {
-  claim (result is none) == (compared_count(@vehicles()) == 0)
-  claim if result is some(found) { are_counts_of(found, @passage, @vehicles()) }
+  claim (result is none) == (compared_count(self) == 0)
+  claim if result is some(found) { are_counts_of(found, self) }
 
-  (axles, allowance) = try @towing.details()
+  (axles, allowance) = try @towing.if_found()
   var counts = Counts {
     entry: @passage.entry.size,
     exit: @passage.exit.size,
@@ -130,13 +126,12 @@ fn Rig.counts(self) -> Counts? {
   }
 
   for vehicle in 1..@size() {
-    invariant vehicle <= compared_count(@vehicles())
-    invariant counts.least == axles_ahead_of(vehicle, @vehicles())
-    invariant counts.most is some(most)
-      and most == counts.least + last_allowance(@vehicles()[..vehicle])
+    invariant vehicle <= compared_count(self)
+    invariant counts.least == axles_ahead_of(vehicle, self)
+    invariant counts.most is some(most) and most == counts.least + last_allowance(vehicle, self)
 
-    registration = @registration(vehicle) else continue
-    (trailer_axles, trailer_allowance) = registration.details()
+    if not @has_own_plate(vehicle) { continue }
+    (trailer_axles, trailer_allowance) = @registration(vehicle).if_found()
       else return Counts { ..counts, most: none }
     counts.least += trailer_axles.size
     counts.most = counts.least + trailer_allowance

@@ -3,39 +3,20 @@
 
 part of axles
 
-// The registration of each of a passage's vehicles, front first. It's none for a trailer with the
-// towing vehicle's plate.
-pub spec fn rig_of(
-  passage: Passage,
-  towing: Registration,
-  trailers: [Registration],
-) -> [Registration?] {
-  range_list(0, passage.trailers.size + 1).map(vehicle => if vehicle == 0 {
-    some(towing)
-  } else if passage.trailers.get(vehicle - 1) == passage.plate {
-    none
-  } else if 0 < vehicle <= trailers.size {
-    trailers[vehicle - 1]
-  } else {
-    :unavailable
-  })
-}
-
 // Whether a flag tells the truth about a passage, and about a mismatch.
-pub spec fn is_due(flag: Flag, passage: Passage, rig: [Registration?], tolerance: Int) -> Bool {
-  is_plate_flag(flag, passage, rig)
-    or is_count_flag(flag, passage, rig)
-    or is_axle_flag(flag, passage, rig, tolerance)
+pub spec fn is_due(flag: Flag, rig: Rig, tolerance: Int) -> Bool {
+  is_plate_flag(flag, rig) or is_count_flag(flag, rig) or is_axle_flag(flag, rig, tolerance)
 }
 
-pub spec fn is_plate_flag(flag: Flag, passage: Passage, rig: [Registration?]) -> Bool {
+pub spec fn is_plate_flag(flag: Flag, rig: Rig) -> Bool {
   vehicle = vehicle_of(flag)
-  is_against(vehicle, flag) and vehicle < rig.size and match without_trailer(flag) {
-    :not_registered => rig[vehicle] is some(:not_registered)
-    :registration_unavailable => rig[vehicle] is some(:unavailable)
-    :shared_plate(first) => first < vehicle <= passage.trailers.size
-      and is_first_with(passage.trailers[vehicle - 1], first, passage)
-      and rig[vehicle] is not none
+  if not is_against(vehicle, flag) or vehicle >= vehicle_count(rig) { return false }
+
+  has_plate(vehicle, rig) and match without_trailer(flag) {
+    :not_registered => answer_for(vehicle, rig) is :not_registered
+    :registration_unavailable => answer_for(vehicle, rig) is :unavailable
+    :shared_plate(first) =>
+      first < vehicle and is_first_with(rig.passage.trailers[vehicle - 1], first, rig.passage)
     else => false
   }
 }
@@ -47,99 +28,50 @@ pub spec fn is_first_with(plate: Str, trailer: Int, passage: Passage) -> Bool {
     and every ahead in 0..trailer - 1 { passage.trailers[ahead] != plate }
 }
 
-pub spec fn is_count_flag(flag: Flag, passage: Passage, rig: [Registration?]) -> Bool {
+pub spec fn is_count_flag(flag: Flag, rig: Rig) -> Bool {
   if compared_count(rig) == 0 { return false }
-  if is_acceptable(passage.entry.size, rig) and is_acceptable(passage.exit.size, rig) {
+  if is_acceptable(rig.passage.entry.size, rig) and is_acceptable(rig.passage.exit.size, rig) {
     return false
   }
 
-  if compared_count(rig) == rig.size and last_allowance(rig) == 0 {
+  if compared_count(rig) == vehicle_count(rig) and last_allowance(vehicle_count(rig), rig) == 0 {
     flag is :axle_count(counts)
-      and counts.entry == passage.entry.size
-      and counts.exit == passage.exit.size
-      and counts.registered == axles_ahead_of(rig.size, rig)
+      and counts.entry == rig.passage.entry.size
+      and counts.exit == rig.passage.exit.size
+      and counts.registered == axles_ahead_of(vehicle_count(rig), rig)
   } else {
-    flag is :axle_count_outside(counts) and are_counts_of(counts, passage, rig)
+    flag is :axle_count_outside(counts) and are_counts_of(counts, rig)
   }
 }
 
-pub spec fn are_counts_of(counts: Counts, passage: Passage, rig: [Registration?]) -> Bool {
-  counts.entry == passage.entry.size
-    and counts.exit == passage.exit.size
+pub spec fn are_counts_of(counts: Counts, rig: Rig) -> Bool {
+  counts.entry == rig.passage.entry.size
+    and counts.exit == rig.passage.exit.size
     and counts.least == axles_ahead_of(compared_count(rig), rig)
-    and if rig.size > 0 and compared_count(rig) == rig.size {
-      counts.most is some(most) and most == counts.least + last_allowance(rig)
+    and if compared_count(rig) == vehicle_count(rig) {
+      counts.most is some(most) and most == counts.least + last_allowance(vehicle_count(rig), rig)
     } else {
       counts.most is none
     }
 }
 
-pub spec fn is_axle_flag(
-  flag: Flag,
-  passage: Passage,
-  rig: [Registration?],
-  tolerance: Int,
-) -> Bool {
+pub spec fn is_axle_flag(flag: Flag, rig: Rig, tolerance: Int) -> Bool {
   vehicle = vehicle_of(flag)
   if not is_against(vehicle, flag) or vehicle >= compared_count(rig) { return false }
 
   is_mismatch(
     without_trailer(flag),
-    compared_part(passage.entry, rig),
-    compared_part(passage.exit, rig),
+    compared_part(rig.passage.entry, rig),
+    compared_part(rig.passage.exit, rig),
     axles_ahead_of(vehicle, rig),
-    axles_of(rig[vehicle]),
+    own_axles(vehicle, rig),
     tolerance,
   )
 }
 
 // Nothing in a report is compared unless it has an acceptable number of axles.
-pub spec fn compared_part(seen: [Axle], rig: [Registration?]) -> [Axle] {
+pub spec fn compared_part(seen: [Axle], rig: Rig) -> [Axle] {
   if is_acceptable(seen.size, rig) { seen } else { [] }
-}
-
-// The vehicles are compared up to the first whose registration wasn't found.
-pub spec fn compared_count(rig: [Registration?]) -> Int {
-  rig.find_where(registration => registration is some(:not_registered | :unavailable)) else rig.size
-}
-
-pub spec fn axles_ahead_of(vehicle: Int, rig: [Registration?]) -> Int {
-  if 0 <= vehicle <= rig.size {
-    rig[..vehicle].sum(registration => axles_of(registration).size)
-  } else {
-    0
-  }
-}
-
-pub proof fn axles_add_up(ahead: Int, behind: Int, rig: [Registration?]) {
-  require 0 <= ahead <= behind <= rig.size
-
-  claim 0 <= axles_ahead_of(ahead, rig) <= axles_ahead_of(behind, rig)
-}
-
-// Whether a loop may report this many axles.
-pub spec fn is_acceptable(count: Int, rig: [Registration?]) -> Bool {
-  compared = compared_count(rig)
-  least = axles_ahead_of(compared, rig)
-  compared > 0 and count >= least and (compared < rig.size or count <= least + last_allowance(rig))
-}
-
-pub spec fn axles_of(registration: Registration?) -> [RegisteredAxle] {
-  if registration is some(:found(axles) | :found_with_allowance(axles, _)) { axles } else { [] }
-}
-
-pub spec fn allowance_of(registration: Registration) -> Int {
-  if registration is :found_with_allowance(_, allowance) { allowance } else { 0 }
-}
-
-// The allowance of the last vehicle that has a plate of its own.
-pub spec fn last_allowance(rig: [Registration?]) -> Int {
-  if rig.is_empty() { return 0 }
-  if rig[rig.size - 1] is some(last) {
-    allowance_of(last)
-  } else {
-    last_allowance(rig[..rig.size - 1])
-  }
 }
 
 // Whether a flag is for a check that one of a vehicle's axles fails at either loop. The vehicle's

@@ -15,7 +15,7 @@ pub type Registration =
   | found_with_allowance(List<RegisteredAxle>, allowance: Size)
 
 // Returns the registered axles and the allowance, or none if the lookup didn't find them.
-fn Registration.details(self) -> ([RegisteredAxle], Size)? {
+fn Registration.if_found(self) -> ([RegisteredAxle], Size)? {
   match self {
     :found(axles) => (axles, 0)
     :found_with_allowance(axles, allowance) => (axles, allowance)
@@ -23,20 +23,22 @@ fn Registration.details(self) -> ([RegisteredAxle], Size)? {
   }
 }
 
-// The registrations of a passage's vehicles. Vehicle 0 tows the others, so a trailer's number is
-// also its place.
-type Rig { passage: read Passage, towing: read Registration, trailers: [Registration] }
-
-spec fn Rig.vehicles(self) -> [Registration?] { rig_of(@passage, @towing, @trailers) }
+// A passage with its vehicles' registrations, just as `mismatches` was given them. The vehicles are
+// numbered from the front: 0 tows the others, so the trailers start at 1. It's only public because
+// the claims of `mismatches` are about it.
+pub data Rig { passage: read Passage, towing: read Registration, trailers: [Registration] }
 
 fn Rig.size(self) -> Size { @passage.trailers.size + 1 }
 
+// A trailer may show the towing vehicle's plate, as some countries require of a caravan. That plate
+// says nothing about the trailer, so it counts as having none.
+fn Rig.has_own_plate(self, vehicle: Size) -> Bool {
+  vehicle == 0 or @passage.trailers[vehicle - 1] != @passage.plate
+}
+
 const not_given: Registration = :unavailable
 
-// Returns none for a trailer with the towing vehicle's plate, as some countries require of a
-// caravan. That plate says nothing about the trailer, so it counts as having none.
-fn Rig.registration(self, vehicle: Size) -> read Registration? {
+fn Rig.registration(self, vehicle: Size) -> read Registration {
   if vehicle == 0 { return @towing }
-  if @passage.trailers[vehicle - 1] == @passage.plate { return none }
   @trailers.get(vehicle - 1) else not_given
 }

@@ -1,11 +1,12 @@
 // No input that's within the limits makes a call panic or hang.
 
-import ../axles { Assessment, Layout, Passage, Places, Registration, Row }
+import ../axles { Assessment, Layout, Passage, Places, Registration, Rig, Row }
 import ./lookup { find_in }
 
 // Every passage gets a verdict and its flags, however odd its readings, the table or the
 // registrations. The first limit is the most gaps whose sum is sure to fit in an Int. The second
-// keeps the total of the registered axles within a Size.
+// keeps the total of the registered axles within a Size, which holds 2^56. The towing vehicle's
+// need no limit, since no list has more than 2^48 items.
 pub fn assess_anything(
   passage: Passage,
   rows: [Row],
@@ -20,15 +21,10 @@ pub fn assess_anything(
   claim never panics
   claim terminates
 
-  spec given = passage.trailers.map(plate => find_in(register, plate))
-  spec rig = axles.rig_of(passage, find_in(register, passage.plate), given)
-  prove given.sum(registration => axles.axles_of(registration).size) <= 1 << 55
-  prove every at, registration in given {
-    axles.axles_of(rig[at + 1]).size <= axles.axles_of(registration).size
-  }
-
-  proof no_more_axles(rig[1..], given)
-  prove axles.axles_ahead_of(rig.size, rig) <= (1 << 55) + (1 << 48)
+  spec trailers = passage.trailers.map(plate => find_in(register, plate))
+  spec rig = Rig { passage, towing: find_in(register, passage.plate), trailers }
+  prove trailers.sum(registration => axles.axles_of(registration).size) <= 1 << 55
+  proof no_more_axles(trailers.size, rig)
   axles.assess(passage, rows, plate => find_in(register, plate), tolerance)
 }
 
@@ -44,12 +40,13 @@ pub fn show_anything(layout: Layout, places: Places) -> Text {
 
 // Lemmas
 
-proof fn no_more_axles(rig: [Registration?], given: [Registration]) {
-  require rig.size == given.size
-  require every at, registration in given { rig[at] is none or rig[at] == registration }
+// The towing vehicle and its first few trailers have no more axles than their registrations list.
+proof fn no_more_axles(count: Size, rig: Rig) {
+  require count <= rig.trailers.size
 
-  claim rig.sum(registration => axles.axles_of(registration).size)
-    <= given.sum(registration => axles.axles_of(registration).size)
+  claim axles.axles_ahead_of(count + 1, rig)
+    <= axles.axles_of(rig.towing).size
+      + rig.trailers[..count].sum(registration => axles.axles_of(registration).size)
 
-  if not rig.is_empty() { no_more_axles(rig[..rig.size - 1], given[..given.size - 1]) }
+  if count > 0 { no_more_axles(count - 1, rig) }
 }
