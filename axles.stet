@@ -5,6 +5,7 @@ pub module
 must be proved
 
 part counting, classes, registration, flags, comparing, rig_rules, flag_rules, metres
+part proofs/rounding
 
 // What the two sensor loops reported of one vehicle and what it tows. Each lists every axle, front
 // first. `trailers` has the trailers' plates, also front first.

@@ -17,9 +17,8 @@ pub fn Layout.in_metres(self, places: Places = 2) -> Text {
   wheelbase = round_to_nearest(@wheelbase_mm, unit_mm)
   gaps = round_to_total(@gaps_mm, unit_mm, wheelbase)
   listed = gaps.map(gap => with_point(gap, places)).join(", ")
-  wheels = @wheels.map(count => "{Int(count)}").join(", ")
-  prove wheels == @wheels.map(count => signed_decimal(count)).join(", ")
-  "wheels [{wheels}], gaps [{listed}] m, wheelbase {with_point(wheelbase, places)} m"
+  wheels = wheels_text(@wheels)
+  "wheels {wheels}, gaps [{listed}] m, wheelbase {with_point(wheelbase, places)} m"
 }
 
 // What 1 in the last place stands for. Rounded lengths are counted in these units.
@@ -46,12 +45,25 @@ fn round_to_total(gaps_mm: [Int], unit_mm: Int, total: Int) -> List<Int> {
 
   remainders = gaps_mm.map(gap => gap % unit_mm)
   going_up = total - gaps_mm.sum(gap => gap / unit_mm)
-  spec half = (unit_mm + 1) / 2
   proof remainders_make_up_the_rest(gaps_mm, unit_mm)
-  prove 0 <= going_up <= remainders.count(remainder => remainder >= 1) by { cases unit_mm }
 
-  // Every remainder above the cutoff goes up, and so do the first few that equal it. A remainder of
-  // 0 never has to.
+  cutoff = find_cutoff(remainders, unit_mm, going_up)
+  ties = going_up - remainders.count(remainder => remainder > cutoff)
+  proof count_splits_at(cutoff, remainders)
+  proof cutoff_agrees_with_half(cutoff, (unit_mm + 1) / 2, remainders, unit_mm)
+  round_at_cutoff(gaps_mm, remainders, unit_mm, cutoff, ties)
+}
+
+// Returns the highest remainder that at least `going_up` of them reach. It's never 0, so an exact
+// gap never moves, unless the unit is 1 mm and they're all exact.
+fn find_cutoff(remainders: [Int], unit_mm: Int, going_up: Int) -> Int {
+  proved require unit_mm is 1 | 10 | 100, every remainder in remainders { remainder < unit_mm }
+  proved require 0 <= going_up <= remainders.count(remainder => remainder >= 1)
+  claim min(1, unit_mm - 1) <= result < unit_mm
+  claim going_up <= remainders.count(remainder => remainder >= result)
+  claim going_up >= remainders.count(remainder => remainder > result)
+  claim result == unit_mm - 1 or remainders.count(remainder => remainder > result) < going_up
+
   var cutoff = unit_mm - 1
   while cutoff > 1 and remainders.count(remainder => remainder >= cutoff) < going_up {
     invariant min(1, unit_mm - 1) <= cutoff < unit_mm
@@ -60,57 +72,54 @@ fn round_to_total(gaps_mm: [Int], unit_mm: Int, total: Int) -> List<Int> {
     cutoff -= 1
   }
 
-  var ties_going_up = going_up - remainders.count(remainder => remainder > cutoff)
-  prove 0 <= ties_going_up <= remainders.count(remainder => remainder == cutoff)
+  cutoff
+}
 
-  // If the nearest gaps add up, those that go up here are just the ones at a half or more.
-  spec nearest_adds_up = going_up == remainders.count(remainder => remainder >= half)
-  prove if nearest_adds_up and unit_mm > 1 {
-    cutoff >= half
-      and ties_going_up == remainders.count(remainder => remainder == cutoff)
-      and every remainder in remainders { not (half <= remainder < cutoff) }
+// Rounds up each gap whose remainder is above the cutoff, and the first `ties` whose remainder
+// equals it. The rest go down.
+fn round_at_cutoff(
+  gaps_mm: [Int],
+  remainders: [Int],
+  unit_mm: Int,
+  cutoff: Int,
+  ties: Int,
+) -> List<Int> {
+  spec tied = remainders.count(remainder => remainder == cutoff)
+
+  proved require unit_mm is 1 | 10 | 100, remainders.size == gaps_mm.size, 0 <= ties <= tied
+  claim result.size == gaps_mm.size
+  claim result.sum()
+    == gaps_mm.sum(gap => gap / unit_mm) + remainders.count(remainder => remainder > cutoff) + ties
+  claim every at, gap in result {
+    may_rise(gap - gaps_mm[at] / unit_mm, remainders[at], cutoff, ties, tied)
   }
 
-  var rounded = List<Int>()
+  var rounded = List<Int>(), ties_left = ties
   for at, remainder in remainders {
     invariant rounded.size == at
-    invariant 0 <= ties_going_up <= remainders[at..].count(later => later == cutoff)
-    invariant if cutoff == 0 { ties_going_up == 0 }
-    invariant rounded.sum() + ties_going_up + remainders[at..].count(later => later > cutoff)
-      == gaps_mm[..at].sum(gap => gap / unit_mm) + going_up
+    invariant ties_left == max(0, ties - remainders[..at].count(earlier => earlier == cutoff))
+    invariant rounded.sum() + ties_left
+      == gaps_mm[..at].sum(gap => gap / unit_mm)
+        + remainders[..at].count(earlier => earlier > cutoff)
+        + ties
     invariant every i, gap in rounded {
-      gap == gaps_mm[i] / unit_mm or (gap == gaps_mm[i] / unit_mm + 1 and remainders[i] > 0)
+      may_rise(gap - gaps_mm[i] / unit_mm, remainders[i], cutoff, ties, tied)
     }
 
-    invariant if nearest_adds_up and unit_mm > 1 {
-      ties_going_up == remainders[at..].count(later => later == cutoff)
-        and every i, gap in rounded { gap == gaps_mm[i] / unit_mm + Int(remainders[i] >= half) }
-    }
-
-    wins_tie = remainder == cutoff and ties_going_up > 0
-    if wins_tie { ties_going_up -= 1 }
+    wins_tie = remainder == cutoff and ties_left > 0
+    if wins_tie { ties_left -= 1 }
     rounded.push(gaps_mm[at] / unit_mm + Int(remainder > cutoff or wins_tie))
   }
 
   rounded
 }
 
-// Rounding every gap down leaves less than a unit for each gap that has a remainder. So the total
-// can be reached without moving a gap that's exact, or any gap by more than one.
-proof fn remainders_make_up_the_rest(gaps_mm: [Int], unit_mm: Int) {
-  spec remainders = gaps_mm.map(gap => gap % unit_mm)
-  spec rounded_down = gaps_mm.sum(gap => gap / unit_mm)
+// Writes the wheels as the text in millimetres does. The claim spells that out as a join, which the
+// proof of in_metres needs and doesn't find by itself.
+fn wheels_text(wheels: [u8]) -> Text {
+  claim result == "[".bytes + wheels.map(count => signed_decimal(count)).join(", ") + "]".bytes
 
-  require unit_mm is 1 | 10 | 100, every gap in gaps_mm { gap >= 0 }
-
-  claim gaps_mm.sum() == rounded_down * unit_mm + remainders.sum()
-  claim 0 <= remainders.sum() <= remainders.count(remainder => remainder >= 1) * unit_mm
-  claim gaps_mm.sum(gap => nearest(gap, unit_mm))
-    == rounded_down + remainders.count(remainder => remainder >= (unit_mm + 1) / 2)
-
-  if not gaps_mm.is_empty() {
-    remainders_make_up_the_rest(gaps_mm[..gaps_mm.size - 1], unit_mm)
-  }
+  "{wheels.map(Int)}"
 }
 
 // Writes 391 as "3.91", if there are 2 places.
@@ -145,6 +154,13 @@ pub spec fn is_rounding_of(gaps: [Int], layout: Layout, places: Places) -> Bool 
     and if layout.gaps_mm.sum(gap => nearest(gap, unit_mm)) == gaps.sum() {
       every at, gap in gaps { gap == nearest(layout.gaps_mm[at], unit_mm) }
     }
+}
+
+// Whether a gap with this remainder may go up by `rise`, when `ties` of the `tied` at the cutoff
+// do.
+spec fn may_rise(rise: Int, remainder: Int, cutoff: Int, ties: Int, tied: Int) -> Bool {
+  if remainder != cutoff { return rise == Int(remainder > cutoff) }
+  (rise == 1 and ties > 0) or (rise == 0 and ties < tied)
 }
 
 // The whole number of units that's nearest to a length. A half goes up.
