@@ -56,6 +56,7 @@ pub fn mismatches(
     invariant is_in_order(flags) and stop_short_of(first, flags)
 
     if not rig.has_own_plate(number) { continue }
+    prove (rig.registration(number).if_found() is none) == (number == compared_count(rig))
     (axles, _) = rig.registration(number).if_found() else break
 
     prove number < compared_count(rig) and axles == own_axles(number, rig)
@@ -133,6 +134,7 @@ fn Rig.counts(self) -> Counts? {
     if not @has_own_plate(vehicle) { continue }
     (trailer_axles, trailer_allowance) = @registration(vehicle).if_found()
       else return Counts { ..counts, most: none }
+    prove axles_ahead_of(vehicle + 1, self) == counts.least + trailer_axles.size
     counts.least += trailer_axles.size
     counts.most = counts.least + trailer_allowance
   }

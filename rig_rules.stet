@@ -28,6 +28,10 @@ pub spec fn is_missing(vehicle: Int, rig: Rig) -> Bool {
 
 // The vehicles are compared up to the first whose registration wasn't found.
 pub spec fn compared_count(rig: Rig) -> Int {
+  claim 0 <= result <= vehicle_count(rig)
+  claim every vehicle in 0..result { not is_missing(vehicle, rig) }
+  claim result == vehicle_count(rig) or is_missing(result, rig)
+
   range_list(0, vehicle_count(rig)).find_where(vehicle => is_missing(vehicle, rig))
     else vehicle_count(rig)
 }

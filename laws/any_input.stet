@@ -25,6 +25,12 @@ pub fn assess_anything(
   spec rig = Rig { passage, towing: find_in(register, passage.plate), trailers }
   prove trailers.sum(registration => axles.axles_of(registration).size) <= 1 << 55
   proof no_more_axles(trailers.size, rig)
+  prove every vehicle in 0..=axles.vehicle_count(rig) {
+    axles.axles_ahead_of(vehicle, rig) <= 1 << 56
+  } by {
+    axles.axles_add_up(vehicle, axles.vehicle_count(rig), rig)
+  }
+
   axles.assess(passage, rows, plate => find_in(register, plate), tolerance)
 }
 

@@ -19,6 +19,10 @@ pub proof fn honest_vehicles_pass(rig: Rig, tolerance: u32) {
 
   prove axles.compared_count(rig) == axles.vehicle_count(rig)
   prove every flag: Flag { not axles.is_due(flag, rig, tolerance) }
+
+  // If there were a first flag, it would be due.
+  spec flags = flags_of(rig, tolerance)
+  if not flags.is_empty() { prove flags.has(flags[0]) }
 }
 
 // If one loop gives such a rig an unacceptable number of axles, that's all that it's flagged for,
