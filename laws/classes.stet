@@ -42,6 +42,9 @@ pub proof fn a_class_takes_both_loops(
 
 // Two vehicles with the same counted axles and gaps get the same class, or both get none, whatever
 // their plates and lifted axles are, unless the loops disagree about one of them.
+//
+// a_class_takes_both_loops doesn't cover this, since it says nothing of the layout that's reported,
+// or of the reason for a review. It would let :no_row_fits show a layout that has a class.
 pub proof fn like_vehicles_pay_alike(a: Passage, b: Passage, rows: [Row]) {
   claim if axles.classify(a, rows) is :classified(class, layout)
       and layout_in(axles.classify(b, rows)) is some(other) {
