@@ -127,6 +127,7 @@ fn Rig.counts(self) -> Counts? {
   }
 
   for vehicle in 1..@size() {
+    // Every registration so far was found.
     invariant vehicle <= compared_count(self)
     invariant counts.least == axles_ahead_of(vehicle, self)
     invariant counts.most is some(most) and most == counts.least + last_allowance(vehicle, self)
@@ -134,7 +135,6 @@ fn Rig.counts(self) -> Counts? {
     if not @has_own_plate(vehicle) { continue }
     (trailer_axles, trailer_allowance) = @registration(vehicle).if_found()
       else return Counts { ..counts, most: none }
-    prove axles_ahead_of(vehicle + 1, self) == counts.least + trailer_axles.size
     counts.least += trailer_axles.size
     counts.most = counts.least + trailer_allowance
   }

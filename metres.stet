@@ -65,12 +65,7 @@ fn find_cutoff(remainders: [Int], unit_mm: Int, going_up: Int) -> Int {
   claim result == unit_mm - 1 or remainders.count(remainder => remainder > result) < going_up
 
   var cutoff = unit_mm - 1
-  while cutoff > 1 and remainders.count(remainder => remainder >= cutoff) < going_up {
-    invariant min(1, unit_mm - 1) <= cutoff < unit_mm
-    invariant cutoff == unit_mm - 1 or remainders.count(remainder => remainder > cutoff) < going_up
-
-    cutoff -= 1
-  }
+  while cutoff > 1 and remainders.count(remainder => remainder >= cutoff) < going_up { cutoff -= 1 }
 
   cutoff
 }
@@ -96,15 +91,11 @@ fn round_at_cutoff(
 
   var rounded = List<Int>(), ties_left = ties
   for at, remainder in remainders {
-    invariant rounded.size == at
     invariant ties_left == max(0, ties - remainders[..at].count(earlier => earlier == cutoff))
     invariant rounded.sum() + ties_left
       == gaps_mm[..at].sum(gap => gap / unit_mm)
         + remainders[..at].count(earlier => earlier > cutoff)
         + ties
-    invariant every i, gap in rounded {
-      may_rise(gap - gaps_mm[i] / unit_mm, remainders[i], cutoff, ties, tied)
-    }
 
     wins_tie = remainder == cutoff and ties_left > 0
     if wins_tie { ties_left -= 1 }

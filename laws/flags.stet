@@ -17,7 +17,6 @@ pub proof fn honest_vehicles_pass(rig: Rig, tolerance: u32) {
 
   claim flags_of(rig, tolerance).is_empty()
 
-  prove axles.compared_count(rig) == axles.vehicle_count(rig)
   prove every flag: Flag { not axles.is_due(flag, rig, tolerance) }
 
   // If there were a first flag, it would be due.

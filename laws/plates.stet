@@ -42,6 +42,7 @@ pub proof fn the_towing_plate_is_as_good_as_none(
     axles.is_due(flag, shown, tolerance)
       == (renumbered(flag, gone) is some(same) and axles.is_due(same, left_out, tolerance))
   } by {
+    // There's a lemma for each of the three kinds.
     same_plate_flags(flag, gone, shown, left_out)
     same_count_flags(flag, gone, shown, left_out)
     same_axle_flags(flag, gone, shown, left_out, tolerance)
