@@ -1,18 +1,9 @@
 #!/bin/sh
 # Callers copy the README's remote register, so this tries it on each kind of reply. It may only
 # hold against a driver what the register plainly said.
-set -e
-package=$PWD
-work=$(mktemp -d)
-trap 'rm -rf "$work"' EXIT
-cd "$work"
-mkdir src
-cp "$package/package.stet" .
-stet add "$package" toll/axles >/dev/null
+. test/common.sh
 
-awk '
-  /^```/ { if (block ~ /fn ask\(/) printf "%s", block; block = ""; next }
-  { block = block $0 "\n" }' "$package/README.md" >src/main.stet
+readme_block stet 'fn ask(' | build example
 
 cat >src/main.tests <<'TESTS'
 import system { FakeEnv, FakeLog, FakeStdout }
@@ -79,6 +70,8 @@ test "nor is a reply that's neither answer, or both" {
     `{"axles": null}`,
     `{"axles": [{"gap_mm": 0}]}`,
     `{"axles": [], "allowance": -1}`,
+    `{"axles": [], "alowance": 1}`,
+    `{"axles": [{"gap_mm": 0, "wheels": 2, "is_liftabel": true}]}`,
   )
 
   expect answer_to(200, body) == :unavailable
@@ -99,3 +92,44 @@ test "showing the towing vehicle's plate on a trailer can't cost it its registra
 }
 TESTS
 stet test --thorough src/main.tests
+
+# On a real server, whatever it answers, or if it's down, the class is the same.
+mkdir -p tmp/register/plates
+echo '{"axles": [{"gap_mm": 0, "wheels": 2}]}' >"tmp/register/plates/OK 1"
+echo '{"axles": [{"gap_mm": 0, "wheels": 4}]}' >tmp/register/plates/TWIN
+echo '{"axles": [], "allowance": 1}' >tmp/register/plates/HITCH
+echo '{"registered": false}' >tmp/register/plates/NEW
+
+timeout 60 python3 -u -m http.server -b 127.0.0.1 -d tmp/register 0 >tmp/served 2>&1 &
+register=$!
+trap 'kill $register 2>/dev/null || true; rm -rf "$work"' EXIT
+for _ in $(seq 100); do
+  if REGISTER_URL=$(grep -os 'http://127.0.0.1:[0-9]*' tmp/served); then break; fi
+  sleep 0.2
+done
+export REGISTER_URL
+test "$(tmp/example "OK 1" TWIN NEW ABSENT)" = "OK 1: any
+TWIN: any
+flag: wheels on axle 1: 2 at the entry, 2 at the exit, 4 registered
+NEW: any
+flag: the plate isn't registered
+ABSENT: any
+flag: the registration couldn't be looked up"
+test "$(tmp/example HITCH)" = "HITCH: any"
+
+# A wrong address isn't held against the driver.
+test "$(REGISTER_URL=$REGISTER_URL/wrong tmp/example "OK 1")" = "OK 1: any
+flag: the registration couldn't be looked up"
+
+# Each of a passage's plates gets its own answer, with its allowance.
+test "$(tmp/example "OK 1,TWIN,NEW,ABSENT" "OK 1,HITCH")" = "OK 1: any
+flag: trailer 2: the plate isn't registered
+flag: trailer 3: the registration couldn't be looked up
+flag: trailer 1: wheels on axle 2: 2 at the entry, 2 at the exit, 4 registered
+OK 1: any"
+
+kill $register
+wait $register || true
+trap 'rm -rf "$work"' EXIT
+test "$(tmp/example "OK 1")" = "OK 1: any
+flag: the registration couldn't be looked up"

@@ -26,7 +26,7 @@ pub fn passage_with(entry: [Axle], exit: [Axle]) -> Passage {
   Passage { plate: "AB12", entry, exit }
 }
 
-// The README's table.
+// The README's first table. test/first_table.sh checks that the two are the same.
 pub const tariff: List<Row> = [
   Row {
     class: "car",
